@@ -1,0 +1,3 @@
+# Where This Truck Dumps
+
+An ore blending game for the terminal. SPEC.md describes it.

@@ -1,0 +1,35 @@
+// A load of ore: what's really in it, and what the control room is told.
+
+// A share of the ore's weight, in tenths of a percent. That's also kilograms per ton.
+pub type Grade = Int where 0 <= it <= 1000
+
+// What one truck can carry.
+pub type Tons = Int where 80 <= it <= 120
+
+pub data Quality { iron: Grade, impurity: Grade }
+
+// Both ends are included.
+pub data Span { low: Grade, high: Grade }
+
+pub data Estimate { iron: Span, impurity: Span }
+
+pub spec fn lies_within(quality: Quality, estimate: Estimate) -> Bool {
+  estimate.iron.low <= quality.iron <= estimate.iron.high
+    and estimate.impurity.low <= quality.impurity <= estimate.impurity.high
+}
+
+// A load has the number of the truck that brought it, and nothing can change one once it's dug.
+pub type Load {
+  pub readonly number: Size,
+  pub readonly tons: Tons,
+  pub readonly estimate: Estimate,
+  pub readonly truth: Quality,
+}
+  // The truth always lies within the truck's estimate.
+  claim lies_within(@truth, @estimate)
+
+pub fn Load.new(number: Size, tons: Tons, estimate: Estimate, truth: Quality) -> Load {
+  proved require lies_within(truth, estimate)
+
+  Load { number, tons, estimate, truth }
+}
