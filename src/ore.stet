@@ -33,3 +33,22 @@ pub fn Load.new(number: Size, tons: Tons, estimate: Estimate, truth: Quality) ->
 
   Load { number, tons, estimate, truth }
 }
+
+// What some loads really weigh. These are whole numbers, so nothing is lost to rounding.
+pub data Contents { tons: Size, iron_kg: Size, impurity_kg: Size }
+
+pub fn contents(loads: [Load]) -> Contents {
+  claim result.tons == tons_in(loads)
+  claim result.iron_kg == iron_in(loads)
+  claim result.impurity_kg == impurity_in(loads)
+
+  Contents {
+    tons: loads.sum(load => Int(load.tons)),
+    iron_kg: loads.sum(load => load.tons * load.truth.iron),
+    impurity_kg: loads.sum(load => load.tons * load.truth.impurity),
+  }
+}
+
+pub spec fn tons_in(loads: [Load]) -> Int { loads.sum(load => Int(load.tons)) }
+pub spec fn iron_in(loads: [Load]) -> Int { loads.sum(load => load.tons * load.truth.iron) }
+pub spec fn impurity_in(loads: [Load]) -> Int { loads.sum(load => load.tons * load.truth.impurity) }
