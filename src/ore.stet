@@ -52,3 +52,20 @@ pub fn contents(loads: [Load]) -> Contents {
 pub spec fn tons_in(loads: [Load]) -> Int { loads.sum(load => Int(load.tons)) }
 pub spec fn iron_in(loads: [Load]) -> Int { loads.sum(load => load.tons * load.truth.iron) }
 pub spec fn impurity_in(loads: [Load]) -> Int { loads.sum(load => load.tons * load.truth.impurity) }
+
+// The quality of some loads once they're mixed, or none if there are no loads. Iron is rounded down
+// and impurity up, so a blend that looks good enough for a contract really is.
+pub fn blend(loads: [Load]) -> Quality? {
+  claim (result is none) == loads.is_empty()
+  claim if result is some(mixed) {
+    mixed.iron * tons_in(loads) <= iron_in(loads) < (mixed.iron + 1) * tons_in(loads)
+  }
+
+  claim if result is some(mixed) {
+    (mixed.impurity - 1) * tons_in(loads) < impurity_in(loads) <= mixed.impurity * tons_in(loads)
+  }
+
+  if loads.is_empty() { return none }
+  total = contents(loads)
+  Quality { iron: total.iron_kg / total.tons, impurity: total.impurity_kg.ceil_div(total.tons) }
+}
