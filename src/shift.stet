@@ -1,0 +1,119 @@
+// One game: a line of trucks, a timetable of trains, and the moves that the player may make.
+import random
+import ./contract { Contract }
+import ./ore { Load }
+import ./pit
+import ./yard { Destination, Outlet, Pile, Yard }
+
+// A train is due to leave once this many trucks have tipped since the last one left.
+pub const trucks_per_train = 12
+
+// The dollars that the loader charges for each ton that it takes off a stockpile.
+pub const loader_fee = 3
+
+pub type Move = tip(Destination) | reclaim(Pile, Outlet) | send_train
+
+pub type Refusal = shift_over | train_due | train_not_due | train_full | pile_full | pile_empty
+
+// A train that has left.
+pub data Departure { contract: Contract, wagons: List<Load> }
+
+pub fn Departure.pay(self) -> Size { @contract.pay(@wagons) }
+
+pub type Shift {
+  pub readonly dug: List<Load>,
+  pub readonly timetable: List<Contract>,
+  pub readonly yard: Yard = Yard.new(),
+  pub readonly departures: List<Departure> = [],
+  pub readonly loader_bill: Size = 0,
+}
+  claim is_numbered(@dug) and @dug.size == @timetable.size * trucks_per_train
+
+  // The yard has the loads that were dug, in order and unchanged, as far as the line has moved.
+  claim @yard.received.size <= @dug.size and @yard.received == @dug[..@yard.received.size]
+
+  // Trains leave on time, each under its own contract, and what's paid for is what was shipped.
+  claim 0 <= @yard.received.size - @departures.size * trucks_per_train <= trucks_per_train
+  claim every at, departure in @departures { departure.contract == @timetable[at] }
+  claim @departures.flat_map(departure => departure.wagons) == @yard.shipped
+
+spec fn is_numbered(loads: [Load]) -> Bool {
+  every at, load in loads { load.number == at + 1 }
+}
+
+pub fn Shift.new(dug: [Load], timetable: [Contract]) -> Shift {
+  proved require is_numbered(dug) and dug.size == timetable.size * trucks_per_train
+
+  Shift { dug, timetable }
+}
+
+// The first train is always an easy one, since the stockpiles start empty.
+pub fn Shift.from_seed(seed: Int) -> Shift {
+  var rng = random.new(seed)
+  var timetable: List<Contract> = [:bulk, :standard, :standard, :clean, :premium, :premium]
+  rng.shuffle(edit timetable[1..])
+  Shift(pit.dig(edit rng, timetable.size * trucks_per_train), timetable)
+}
+
+// The loads that haven't been tipped, with the next one first.
+pub fn Shift.line(self) -> [Load] { @dug[@yard.received.size..] }
+
+pub fn Shift.is_over(self) -> Bool { @departures.size == @timetable.size }
+
+// The contract of the train that's being loaded, or none once the shift is over.
+pub fn Shift.contract(self) -> Contract? { @timetable.get(@departures.size) }
+
+pub fn Shift.trucks_until_due(self) -> Size {
+  (@departures.size + 1) * trucks_per_train - @yard.received.size
+}
+
+// The dollars that the trains have paid, less the loader's bill.
+pub fn Shift.earnings(self) -> Int { @departures.sum(departure => departure.pay()) - @loader_bill }
+
+pub fn Shift.refusal(self, move: Move) -> Refusal? {
+  if @is_over() { return :shift_over }
+  is_due = @trucks_until_due() == 0
+  match move {
+    :tip(_) if is_due => :train_due
+    :tip(:pile(pile)) if not @yard.has_room(:pile(pile)) => :pile_full
+    :reclaim(pile, _) if @yard.piles[pile].is_empty() => :pile_empty
+    :tip(:train) | :reclaim(_, :train) if not @yard.has_room(:train) => :train_full
+    :send_train if not is_due => :train_not_due
+    else => none
+  }
+}
+
+pub proof fn the_player_is_never_stuck(shift: Shift) {
+  claim shift.is_over() or shift.refusal(:tip(:dump)) is none or shift.refusal(:send_train) is none
+}
+
+pub fn Shift.play(edit self, move: Move) {
+  claim fails == ((old self).refusal(move) is not none)
+  claim if fails { self == old self }
+  claim @dug == old @dug and @timetable == old @timetable
+
+  // A reclaim takes that pile's top layer to where the player asked.
+  claim if succeeds and move is :reclaim(pile, outlet) {
+    (old @yard).piles[pile]
+      == @yard.piles[pile] + (if outlet is :train { @yard.train } else { @yard.dump }).last_items(1)
+  }
+
+  // Only sending a train adds one to those that pay, and it has just the loads that were aboard.
+  claim if succeeds and move is :send_train {
+    @departures.size == old @departures.size + 1
+      and @departures[..old @departures.size] == old @departures
+      and @departures[old @departures.size].wagons == (old @yard).train
+  } else {
+    @departures == old @departures
+  }
+
+  if @refusal(move) is some(reason) { fail reason }
+  match move {
+    :tip(destination) => @yard.tip(@dug[@yard.received.size], destination)
+    :reclaim(pile, outlet) => @loader_bill += loader_fee * @yard.reclaim(pile, outlet).tons
+    :send_train => {
+      @departures.push(Departure { contract: @timetable[@departures.size], wagons: @yard.train })
+      @yard.ship()
+    }
+  }
+}

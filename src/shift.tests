@@ -1,0 +1,58 @@
+import ./samples { load, numbers }
+
+// Two standard trains, and loads of 100 tons that each meet the contract.
+fn shift_after(moves: [Move]) -> Shift {
+  var shift = Shift(List.filled_by(24, at => load(at + 1)), [:standard, :standard])
+  for move in moves { shift.play(move) }
+  shift
+}
+
+fn tips(count: Size, destination: Destination) -> List<Move> {
+  List.filled(count, Move.tip(destination))
+}
+
+fn full_train() -> List<Move> { tips(8, :train) + tips(4, :dump) + [Move.send_train] }
+
+test "a train pays when it leaves" {
+  expect shift_after(tips(8, :train) + tips(4, :dump)).earnings() == 0
+  shift = shift_after(full_train())
+  expect shift.earnings() == 80_000 and shift.yard.train.is_empty()
+  expect shift.line()[0].number == 13 and shift.trucks_until_due() == 12
+}
+
+test "the trucks wait for a train that's due, but the loader doesn't" {
+  var shift = shift_after(tips(2, :pile(1)) + tips(10, :dump))
+  expect shift.play(:tip(:dump)) fails :train_due
+  shift.play(:reclaim(1, :train))
+  shift.play(:send_train)
+  expect numbers(shift.departures[0].wagons) == [2]
+}
+
+test "the loader charges for each ton, wherever it goes" {
+  expect shift_after(tips(2, :pile(0)) + [Move.reclaim(0, :train)]).earnings() == -300
+  expect shift_after(tips(2, :pile(0)) + [Move.reclaim(0, :dump)]).earnings() == -300
+}
+
+test "a move that can't be made says why" {
+  expect shift_after(tips(9, :train)) fails :train_full
+  expect shift_after(
+    tips(1, :pile(2)) + tips(8, :train) + [Move.reclaim(2, :train)]
+  ) fails :train_full
+  expect shift_after(tips(6, :pile(0))) fails :pile_full
+  expect shift_after([:reclaim(0, :dump)]) fails :pile_empty
+  expect shift_after(tips(11, :dump) + [Move.send_train]) fails :train_not_due
+}
+
+test "the shift is over when the last train has left" {
+  var shift = shift_after(full_train() + full_train())
+  expect shift.is_over() and shift.contract() is none and shift.line().is_empty()
+  expect shift.play(
+    each(Move.tip(:dump), Move.send_train, Move.reclaim(0, :dump))
+  ) fails :shift_over
+}
+
+test "every shift has the same six contracts, and begins with the easiest" (seed: Int) {
+  timetable = Shift.from_seed(seed).timetable
+  expect timetable[0] == :bulk
+  expect timetable.map(contract => contract.price).sorted() == [80, 100, 100, 120, 140, 140]
+}
