@@ -1,0 +1,68 @@
+// What the control room knows. The screen learns a load's quality only by asking the lab.
+import ./contract { Contract }
+import ./ore { Estimate, Load, Span, blend, contents, lies_within }
+import ./shift { Shift }
+
+// A load's result arrives once this many more trucks have tipped.
+pub const delay = 4
+
+// Results come back in order, so the lab has reported on the loads numbered 1 to `reported`.
+pub data Lab { reported: Size }
+
+// The lab catches up when the shift is over.
+pub fn Lab.of(shift: Shift) -> Lab {
+  claim every load in shift.dug {
+    result.has_result(load) == (shift.is_over() or load.number + delay <= shift.yard.received.size)
+  }
+
+  if shift.is_over() { return Lab { reported: shift.dug.size } }
+  Lab { reported: max(shift.yard.received.size - delay, 0) }
+}
+
+pub fn Lab.has_result(self, load: Load) -> Bool { load.number <= @reported }
+
+// The range to show for a load, which is a single figure once its result has arrived.
+pub fn Lab.reading(self, load: Load) -> Estimate {
+  claim lies_within(load.truth, result)
+  claim if @has_result(load) {
+    result.worst() == load.truth and result.best() == load.truth
+  } else {
+    result == load.estimate
+  }
+
+  if not @has_result(load) { return load.estimate }
+  Estimate {
+    iron: Span { low: load.truth.iron, high: load.truth.iron },
+    impurity: Span { low: load.truth.impurity, high: load.truth.impurity },
+  }
+}
+
+// The range to show for a train's blend, or none if it's empty. It's rounded as `blend` rounds.
+pub fn Lab.forecast(self, loads: [Load]) -> Estimate? {
+  claim (result is none) == loads.is_empty()
+  claim if result is some(range) and blend(loads) is some(truth) { lies_within(truth, range) }
+
+  if loads.is_empty() { return none }
+  tons = contents(loads).tons
+  least_iron = loads.sum(load => load.tons * @reading(load).iron.low)
+  most_iron = loads.sum(load => load.tons * @reading(load).iron.high)
+  least_impurity = loads.sum(load => load.tons * @reading(load).impurity.low)
+  most_impurity = loads.sum(load => load.tons * @reading(load).impurity.high)
+  Estimate {
+    iron: Span { low: least_iron / tons, high: most_iron / tons },
+    impurity: Span { low: least_impurity.ceil_div(tons), high: most_impurity.ceil_div(tons) },
+  }
+}
+
+// The least and the most that a train with these loads could pay.
+pub fn Lab.pay_range(self, contract: Contract, loads: [Load]) -> (Size, Size) {
+  claim result.0 <= contract.pay(loads) <= result.1
+
+  range = @forecast(loads) else return (0, 0)
+  tons = contents(loads).tons
+  prove if blend(loads) is some(truth) {
+    contract.rate(range.worst()) <= contract.rate(truth) <= contract.rate(range.best())
+  }
+
+  (tons * contract.rate(range.worst()), tons * contract.rate(range.best()))
+}

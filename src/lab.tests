@@ -1,0 +1,43 @@
+import ./samples { load }
+
+fn lab_after(trucks: Size) -> Lab {
+  var shift = Shift.from_seed(1)
+  for _ in 0..trucks { shift.play(:tip(:dump)) }
+  Lab.of(shift)
+}
+
+test "a result arrives four trucks after its load" {
+  expect not lab_after(each(0..=4)).has_result(load(1))
+  expect lab_after(5).has_result(load(1)) and not lab_after(5).has_result(load(2))
+}
+
+test "the last results arrive only after the last train has left" {
+  var shift = Shift.from_seed(1)
+  for train in 0..6 {
+    for _ in 0..12 { shift.play(:tip(:dump)) }
+    expect Lab.of(shift).reported == train * 12 + 8
+    shift.play(:send_train)
+  }
+
+  expect Lab.of(shift).reported == 72
+}
+
+test "a train's forecast narrows to the truth as its results arrive" {
+  loads = [load(1, tons: 80, iron: 604, impurity: 55), load(2, tons: 120, iron: 631, impurity: 42)]
+  for (reported, iron, impurity, pay) in [
+    (0, (618, 648), (44, 74), (7600, 20_000)),
+    (1, (619, 637), (46, 64), (12_000, 20_000)),
+    (2, (620, 620), (48, 48), (20_000, 20_000)),
+  ] {
+    lab = Lab { reported }
+    range = lab.forecast(loads) else panic("the train isn't empty")
+    expect (range.iron.low, range.iron.high) == iron
+    expect (range.impurity.low, range.impurity.high) == impurity
+    expect lab.pay_range(:standard, loads) == pay
+  }
+}
+
+test "an empty train has no forecast" {
+  expect Lab { reported: 0 }.forecast([]) is none
+  expect Lab { reported: 0 }.pay_range(:premium, []) == (0, 0)
+}
