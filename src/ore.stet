@@ -16,6 +16,10 @@ pub data Estimate { iron: Span, impurity: Span }
 pub fn Estimate.worst(self) -> Quality { Quality { iron: @iron.low, impurity: @impurity.high } }
 pub fn Estimate.best(self) -> Quality { Quality { iron: @iron.high, impurity: @impurity.low } }
 
+pub fn Estimate.middle(self) -> Quality {
+  Quality { iron: (@iron.low + @iron.high) / 2, impurity: (@impurity.low + @impurity.high) / 2 }
+}
+
 pub spec fn lies_within(quality: Quality, estimate: Estimate) -> Bool {
   estimate.iron.low <= quality.iron <= estimate.iron.high
     and estimate.impurity.low <= quality.impurity <= estimate.impurity.high
