@@ -1,15 +1,19 @@
-// What the screen shows, and what each key does.
+// Which screen is showing, and what each key does there.
 import extra/term_ui as ui
 import ./app { App }
-import ./words
+import ./control_room
+import ./keys
+import ./paint
 
 // This runs again after every key or timer, so change the state only inside a handler.
 pub fn show(edit app: App) {
-  ui.label("Shift {app.seed}")
-  for load in app.line {
-    iron = words.span(load.estimate.iron)
-    impurity = words.span(load.estimate.impurity)
-    ui.label("#{load.number} {load.tons}t iron {iron} impurity {impurity}")
+  ui.canvas((edit frame) => {
+    paint.title_bar(edit frame, app.seed, app.shift.earnings())
+    if app.shift.contract() is some(contract) { control_room.draw(edit frame, app, contract) }
+  })
+
+  for (key, move) in keys.move_keys() {
+    if ui.is_pressed(key) { app.play(move) }
   }
 
   if ui.is_pressed(:char('q')) { ui.quit() }

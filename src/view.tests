@@ -1,7 +1,57 @@
 // A Session runs the view with no terminal.
+import ./contract { Contract }
+import ./samples { load, numbers }
+import ./shift { Shift }
 
-test "the screen shows the line of trucks" {
-  var app = App.new(7), session = ui.Session.new((80, 24))
-  frame = session.render((edit provider) => with ui.View = edit provider { show(edit app) })
-  expect frame.text().contains("#4")
+type Game { app: App, session: ui.Session }
+
+// Two trains. Load n weighs 80 + n tons, and has 60.1 + n/2 iron and 4.5 impurity.
+fn sample_game() -> Game {
+  dug = List.filled_by(24, at => load(at + 1, tons: 81 + at, iron: 606 + 5 * at))
+  shift = Shift(dug, [Contract.standard, Contract.premium])
+  Game { app: App { seed: 7, shift }, session: ui.Session.new((80, 24)) }
+}
+
+// Returns the text on the screen after these keys.
+fn Game.press(edit self, typed: Str) -> Text {
+  @session.send_keys(typed)
+  frame = @session.render((edit provider) => with ui.View = edit provider { show(edit @app) })
+  frame.text()
+}
+
+fn screen_after(typed: Str) -> Text {
+  var game = sample_game()
+  game.press(typed)
+}
+
+test "each key sends a load to its own place" {
+  var game = sample_game()
+  _ = game.press("tw111222333asdzxc")
+  yard = game.app.shift.yard
+  expect numbers(yard.train) == [1, 5, 8, 11] and numbers(yard.dump) == [2, 4, 7, 10]
+  expect yard.piles.map(pile => numbers(pile)) == [[3], [6], [9]]
+}
+
+test "a buried layer shows its estimate until its result arrives" {
+  expect screen_after("1111").contains("#1   81t 60–63  4–7")
+  expect not screen_after("1111").contains("60.6")
+  expect screen_after("11111").contains("#1   81t 60.6   4.5")
+}
+
+test "a result says where its load is now" {
+  expect screen_after("t2wwwww").contains("#1  60.6   4.5 train")
+  expect screen_after("t2wwwww").contains("#2  61.1   4.5 pile 2")
+  expect screen_after("t2wwwww").contains("#3  61.6   4.5 dump")
+  expect screen_after("wwwwwwwtwwww\r").contains("#8  64.1   4.5 shipped")
+}
+
+test "the tons add up on the screen" {
+  expect screen_after("twwwwwwwwwww\rt12")
+    .contains("Tons tipped 1,320 = train 93 + piles 189 + dump 957 + shipped 81")
+}
+
+test "a refusal is explained until the next move" {
+  expect screen_after("a").contains("That pile is empty.")
+  expect not screen_after("a3").contains("That pile is empty.")
+  expect screen_after("a3").contains("#1 → pile 3")
 }

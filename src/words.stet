@@ -1,5 +1,6 @@
-// How figures are written on the screen.
+// How figures and refusals are written on the screen.
 import ./ore { Grade, Span }
+import ./shift { Refusal }
 
 // 613 is "61.3".
 pub fn grade(tenths: Grade) -> Text { "{tenths / 10}.{tenths % 10}" }
@@ -15,3 +16,18 @@ expect span(Span { low: 613, high: 613 }) == "61.3"
 expect span(Span { low: 40, high: 40 }) == "4.0"
 expect span(Span { low: 580, high: 630 }) == "58–63"
 expect span(Span { low: 5, high: 630 }) == "0.5–63.0"
+
+pub fn dollars(amount: Int) -> Text {
+  if amount < 0 { "-${amount.abs().with_commas()}" } else { "${amount.with_commas()}" }
+}
+
+expect dollars(81_200) == "$81,200" and dollars(-300) == "-$300"
+
+pub table refusal(reason: Refusal) -> Str {
+  :shift_over    => "The shift is over."
+  :train_due     => "The trucks have to wait. Press Enter to send the train."
+  :train_not_due => "The train isn't due to leave yet."
+  :train_full    => "The train is full."
+  :pile_full     => "That pile is full."
+  :pile_empty    => "That pile is empty."
+}

@@ -58,6 +58,8 @@ spec fn is_oldest_first(layers: [Load]) -> Bool {
 
 pub fn Yard.new() -> Yard { Yard {} }
 
+pub fn Yard.stockpiled(self) -> List<Load> { @piles.flat_map(pile => pile) }
+
 pub fn Yard.has_room(self, destination: Destination) -> Bool {
   match destination {
     :train => @train.size < wagons_per_train

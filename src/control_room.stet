@@ -1,0 +1,147 @@
+// The main screen: the trucks and the lab at the top, then the train, and then the stockpiles.
+import extra/tui { Frame, Style }
+import ./app { App }
+import ./contract { Contract }
+import ./keys { pile_keys }
+import ./lab { Lab }
+import ./ore { Load, contents }
+import ./paint { faint, plain, strong }
+import ./shift { Shift }
+import ./words
+import ./yard { Pile, Yard, layers_per_pile, pile_count }
+
+const trucks_shown = 4
+const results_shown = 4
+
+const trucks_row = 1
+const piles_row = 14
+const status_row = 21
+
+const lab_column = 58
+const pile_width = 20
+
+pub fn draw(edit frame: Frame, app: App, contract: Contract) {
+  lab = Lab.of(app.shift)
+  draw_trucks(edit frame, app.shift, lab, contract)
+  draw_results(edit frame, app.shift.yard, lab, contract)
+  for pile in 0..pile_count { draw_pile(edit frame, pile, app.shift.yard, lab, contract) }
+  draw_timetable(edit frame, app.shift)
+  draw_status(edit frame, app)
+}
+
+fn draw_trucks(edit frame: Frame, shift: Shift, lab: Lab, contract: Contract) {
+  remaining = shift.trucks_until_due()
+  title = if remaining == 0 {
+    "waiting for the train to leave"
+  } else {
+    "{remaining} more before the train leaves"
+  }
+
+  paint.heading(edit frame, 0, trucks_row, lab_column - 1, "Trucks · {title}")
+  if shift.line().is_empty() {
+    return frame.put(2, trucks_row + 2, "That was the last truck.", faint)
+  }
+
+  if remaining > 0 { frame.put(0, trucks_row + 1, "next ▶", strong) }
+  frame.put(0, trucks_row + 3, "iron", faint)
+  frame.put(0, trucks_row + 4, "impurity", faint)
+  for place, load in shift.line().first_items(trucks_shown) {
+    column = 8 + 12 * place
+
+    // The trucks that will miss this train are faint.
+    body = if place < remaining { Style { color: :yellow } } else { faint }
+    frame.put(column, trucks_row + 1, "▗█", body)
+    frame.put(column, trucks_row + 2, "▝O▀▀▀▀▀OO▘", body)
+    paint.load_tag(edit frame, column + 2, trucks_row + 1, load, lab)
+    paint.stacked_grades(edit frame, column + 1, trucks_row + 3, load, lab, contract)
+  }
+}
+
+// The newest result is at the top, with where its load has got to by now.
+fn draw_results(edit frame: Frame, yard: Yard, lab: Lab, contract: Contract) {
+  paint.heading(edit frame, lab_column, trucks_row, paint.columns - lab_column, "Lab results")
+  if lab.reported == 0 {
+    frame.put(lab_column + 1, trucks_row + 1, "None yet.", faint)
+  }
+
+  for age, load in yard.received[..lab.reported].last_items(results_shown).reversed() {
+    row = trucks_row + 1 + age
+    style = if age == 0 { strong } else { faint }
+    frame.put(lab_column, row, "#{load.number}", style)
+    paint.grades(edit frame, lab_column + 4, row, load, lab, contract)
+    frame.put(lab_column + 15, row, whereabouts(yard, load), style)
+  }
+}
+
+fn whereabouts(yard: Yard, load: Load) -> Text {
+  if yard.piles.find_where(layers => layers.has(load)) is some(pile) { return "pile {pile + 1}" }
+  if yard.train.has(load) { "train" } else if yard.dump.has(load) { "dump" } else { "shipped" }
+}
+
+fn draw_pile(edit frame: Frame, pile: Pile, yard: Yard, lab: Lab, contract: Contract) {
+  column = pile * pile_width
+  ground = piles_row + layers_per_pile
+  paint.heading(edit frame, column, piles_row, pile_width - 1, "Pile {pile + 1}")
+  for height in yard.piles[pile].size..layers_per_pile {
+    frame.put(column, ground - height, "········", faint)
+  }
+
+  for height, load in yard.piles[pile] {
+    paint.load_tag(edit frame, column, ground - height, load, lab)
+    paint.grades(edit frame, column + 9, ground - height, load, lab, contract)
+  }
+
+  hints = pile_keys[pile]
+  paint.key_hints(edit frame, column, ground + 1, [
+    ("{hints.to_train}", "train"),
+    ("{hints.to_dump}", "dump"),
+  ])
+}
+
+fn draw_timetable(edit frame: Frame, shift: Shift) {
+  column = pile_count * pile_width
+  paint.heading(edit frame, column, piles_row, paint.columns - column, "Later trains")
+  first = shift.departures.size + 1
+  if first == shift.timetable.size {
+    frame.put(column + 1, piles_row + 1, "This is the last.", faint)
+  }
+
+  for at, contract in shift.timetable[first..] {
+    terms = "≥{words.grade(contract.min_iron)} ≤{words.grade(contract.max_impurity)}"
+    price = words.dollars(contract.price).pad_start(4)
+    frame.put(
+      column + 1,
+      piles_row + 1 + at,
+      "{first + at + 1} {terms} {price}/t",
+      if at == 0 { plain } else { faint },
+    )
+  }
+}
+
+fn draw_status(edit frame: Frame, app: App) {
+  frame.put(0, status_row, tally(app.shift.yard), faint)
+  if app.notice is :refused(reason) {
+    frame.put(0, status_row + 1, words.refusal(reason), Style { ..paint.bad, bold: true })
+  } else if app.shift.trucks_until_due() == 0 {
+    prompt = "The train is due. Top it up from the piles if you like, then press Enter."
+    frame.put(0, status_row + 1, prompt, Style { ..paint.doubtful, bold: true })
+  } else if app.notice is :moved(load) {
+    frame.put(0, status_row + 1, "#{load.number} → {whereabouts(app.shift.yard, load)}", plain)
+  }
+
+  paint.key_hints(edit frame, 0, status_row + 2, [
+    ("t", "train"),
+    ("1 2 3", "stockpile"),
+    ("w", "waste dump"),
+    ("Enter", "send train"),
+    ("q", "quit"),
+  ])
+}
+
+// Tons are weighed as each truck arrives, so this gives nothing away.
+fn tally(yard: Yard) -> Text {
+  places = "train {tons(yard.train)} + piles {tons(yard.stockpiled())} + dump {tons(yard.dump)}"
+  "Tons tipped {tons(yard.received)} = {places} + shipped {tons(yard.shipped)}"
+}
+
+fn tons(loads: [Load]) -> Text { contents(loads).tons.with_commas() }
