@@ -7,6 +7,7 @@ import ./lab { Lab }
 import ./ore { Load, contents }
 import ./paint { faint, plain, strong }
 import ./shift { Shift }
+import ./train_panel
 import ./words
 import ./yard { Pile, Yard, layers_per_pile, pile_count }
 
@@ -14,6 +15,7 @@ const trucks_shown = 4
 const results_shown = 4
 
 const trucks_row = 1
+const train_row = 6
 const piles_row = 14
 const status_row = 21
 
@@ -24,6 +26,7 @@ pub fn draw(edit frame: Frame, app: App, contract: Contract) {
   lab = Lab.of(app.shift)
   draw_trucks(edit frame, app.shift, lab, contract)
   draw_results(edit frame, app.shift.yard, lab, contract)
+  train_panel.draw(edit frame, train_row, app.shift, lab, contract)
   for pile in 0..pile_count { draw_pile(edit frame, pile, app.shift.yard, lab, contract) }
   draw_timetable(edit frame, app.shift)
   draw_status(edit frame, app)

@@ -2,6 +2,7 @@
 import ./contract { Contract }
 import ./ore { Estimate, Load, Span, blend, contents, lies_within }
 import ./shift { Shift }
+import ./yard { wagons_per_train }
 
 // A load's result arrives once this many more trucks have tipped.
 pub const delay = 4
@@ -65,4 +66,24 @@ pub fn Lab.pay_range(self, contract: Contract, loads: [Load]) -> (Size, Size) {
   }
 
   (tons * contract.rate(range.worst()), tons * contract.rate(range.best()))
+}
+
+// The least iron and the most impurity that the rest of a train can average. Either may be outside
+// 0 to 100%.
+pub data Advice { iron: Int, impurity: Int }
+
+const usual_tons = 100
+
+// What the empty wagons need for the train to meet its contract, or none if it's full. This is a
+// guide: it takes the middle of each estimate, and supposes that the loads to come are usual ones.
+pub fn Lab.advice(self, contract: Contract, loads: [Load]) -> Advice? {
+  if loads.size >= wagons_per_train { return none }
+  to_come = (wagons_per_train - loads.size) * usual_tons
+  iron_short = loads.sum(load => load.tons * (contract.min_iron - @reading(load).middle().iron))
+  impurity_to_spare =
+    loads.sum(load => load.tons * (contract.max_impurity - @reading(load).middle().impurity))
+  Advice {
+    iron: contract.min_iron + iron_short.ceil_div(to_come),
+    impurity: contract.max_impurity + impurity_to_spare.floor_div(to_come),
+  }
 }

@@ -55,3 +55,26 @@ test "a refusal is explained until the next move" {
   expect not screen_after("a3").contains("That pile is empty.")
   expect screen_after("a3").contains("#1 → pile 3")
 }
+
+test "the train shows a range that narrows as its results arrive" {
+  rough = screen_after("tt")
+  expect rough.contains("≥ 62.0   60.5–63.5  ····■■■■■■■■│■■■■■■■■····  the rest needs ≥ 62.0")
+  expect rough.contains("≤ 5.0    4–7        ··■■■■■■■■■■│■■■■■■······  the rest needs ≤ 4.8")
+  expect rough.contains("$3,260–$16,300 for 163 t")
+
+  exact = screen_after("ttwwww")
+  expect exact.contains("≥ 62.0   60.8       ······■·····│············  the rest needs ≥ 62.4")
+  expect exact.contains("≤ 5.0    4.5        ············│··■·········  the rest needs ≤ 5.1")
+  expect exact.contains("$10,758 for 163 t")
+}
+
+test "a blend that's off the gauge shows as an arrow" {
+  expect screen_after("wwwwwwwwwwww\rwwwwwwwwwt").contains("71–74      ············│···········▶")
+}
+
+test "the advice says when one wagon can't save the train" {
+  var game = sample_game()
+  game.app.shift = Shift(List.filled_by(12, at => load(at + 1, impurity: 90)), [Contract.standard])
+  expect game.press("ttttttt").contains("the rest can't fix it")
+  expect not game.press("t").contains("the rest")
+}
