@@ -5,7 +5,10 @@ import ./shift { Move, Refusal, Shift }
 // What came of the last key.
 pub type Notice = nothing | moved(Load) | refused(Refusal)
 
-pub data App { seed: Int, shift: Shift, notice: Notice = :nothing }
+// On a receipt, the train has rolled some columns out of the station.
+pub type Screen = control_room | receipt(rolled: Size) | report
+
+pub data App { seed: Int, shift: Shift, screen: Screen = :control_room, notice: Notice = :nothing }
 
 pub fn App.new(seed: Int) -> App { App { seed, shift: Shift.from_seed(seed) } }
 
@@ -24,4 +27,10 @@ pub fn App.play(edit self, move: Move) {
     :reclaim(pile, _) => :moved(before.yard.piles[pile].last() else panic("the pile had a layer"))
     :send_train => :nothing
   }
+
+  if move is :send_train { @screen = :receipt(0) }
+}
+
+pub fn App.carry_on(edit self) {
+  @screen = if @shift.is_over() { :report } else { :control_room }
 }

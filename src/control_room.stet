@@ -22,7 +22,8 @@ const status_row = 21
 const lab_column = 58
 const pile_width = 20
 
-pub fn draw(edit frame: Frame, app: App, contract: Contract) {
+pub fn draw(edit frame: Frame, app: App) {
+  contract = app.shift.contract() else panic("the control room closes when the shift is over")
   lab = Lab.of(app.shift)
   draw_trucks(edit frame, app.shift, lab, contract)
   draw_results(edit frame, app.shift.yard, lab, contract)

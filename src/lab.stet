@@ -32,10 +32,7 @@ pub fn Lab.reading(self, load: Load) -> Estimate {
   }
 
   if not @has_result(load) { return load.estimate }
-  Estimate {
-    iron: Span { low: load.truth.iron, high: load.truth.iron },
-    impurity: Span { low: load.truth.impurity, high: load.truth.impurity },
-  }
+  Estimate { iron: Span.exactly(load.truth.iron), impurity: Span.exactly(load.truth.impurity) }
 }
 
 // The range to show for a train's blend, or none if it's empty. It's rounded as `blend` rounds.

@@ -11,6 +11,8 @@ pub data Quality { iron: Grade, impurity: Grade }
 // Both ends are included.
 pub data Span { low: Grade, high: Grade }
 
+pub fn Span.exactly(grade: Grade) -> Span { Span { low: grade, high: grade } }
+
 pub data Estimate { iron: Span, impurity: Span }
 
 pub fn Estimate.worst(self) -> Quality { Quality { iron: @iron.low, impurity: @impurity.high } }

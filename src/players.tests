@@ -2,6 +2,7 @@
 // step up in skill has to earn clearly more.
 import ./lab { Lab }
 import ./ore { Load, Quality, contents }
+import ./rank { Rank }
 import ./shift { Move, Shift }
 import ./yard { Pile }
 
@@ -86,4 +87,13 @@ fn Player.usual_earnings(self) -> Int {
 test "sorting the trucks pays, and using the stockpiles pays much more" {
   expect Player.picky.usual_earnings() > Player.careless.usual_earnings() + 30_000
   expect Player.planner.usual_earnings() > Player.picky.usual_earnings() + 100_000
+}
+
+test "the ranks are spread over the ways to play, and the top one can be reached" {
+  expect Rank.earned_by(Player.careless.usual_earnings()) == :greenhorn
+  expect Rank.earned_by(Player.picky.usual_earnings()) == :spotter
+  expect Rank.earned_by(Player.planner.usual_earnings()) == :controller
+  best = List.filled_by(100, seed => Player.planner.play_shift(seed).earnings()).max()
+    else panic("none were played")
+  expect Rank.earned_by(best) == :blend_master
 }

@@ -42,11 +42,11 @@ test "a result says where its load is now" {
   expect screen_after("t2wwwww").contains("#1  60.6   4.5 train")
   expect screen_after("t2wwwww").contains("#2  61.1   4.5 pile 2")
   expect screen_after("t2wwwww").contains("#3  61.6   4.5 dump")
-  expect screen_after("wwwwwwwtwwww\r").contains("#8  64.1   4.5 shipped")
+  expect screen_after("wwwwwwwtwwww\r\r").contains("#8  64.1   4.5 shipped")
 }
 
 test "the tons add up on the screen" {
-  expect screen_after("twwwwwwwwwww\rt12")
+  expect screen_after("twwwwwwwwwww\r\rt12")
     .contains("Tons tipped 1,320 = train 93 + piles 189 + dump 957 + shipped 81")
 }
 
@@ -69,7 +69,7 @@ test "the train shows a range that narrows as its results arrive" {
 }
 
 test "a blend that's off the gauge shows as an arrow" {
-  expect screen_after("wwwwwwwwwwww\rwwwwwwwwwt").contains("71–74      ············│···········▶")
+  expect screen_after("wwwwwwwwwwww\r\rwwwwwwwwwt").contains("71–74      ············│···········▶")
 }
 
 test "the advice says when one wagon can't save the train" {
@@ -77,4 +77,59 @@ test "the advice says when one wagon can't save the train" {
   game.app.shift = Shift(List.filled_by(12, at => load(at + 1, impurity: 90)), [Contract.standard])
   expect game.press("ttttttt").contains("the rest can't fix it")
   expect not game.press("t").contains("the rest")
+}
+
+test "a receipt shows what the train really held, and what that pays" {
+  on_spec = screen_after("wwttttwwwwww\r")
+  expect on_spec.contains("Iron       62.3            ≥ 62.0")
+  expect on_spec.contains("Impurity    4.5            ≤ 5.0")
+  expect on_spec.contains("On spec") and on_spec.contains("338 t × $100 = $33,800")
+  expect on_spec.contains("Earned $33,800")
+
+  off_spec = screen_after("ttwwwwwwwwww\r")
+  expect off_spec.contains("loses $34 a ton") and off_spec.contains("163 t × $66 = $10,758")
+  expect screen_after("wwwwwwwwwwww\r").contains("It left empty")
+}
+
+test "the train rolls away, and no truck moves until the receipt is closed" {
+  var game = sample_game()
+  expect game.press("twwwwwwwwwww\rtw1").contains("#1   81t")
+  for _ in 0..train_panel.train_width {
+    game.session.advance(roll_time)
+    _ = game.press("")
+  }
+
+  expect not game.press("").contains("▀") and game.session.next_timeout() is none
+  expect game.app.shift.line().size == 12
+  expect game.press("\r").contains("Train 2 of 2")
+}
+
+const whole_shift = "wwttt1awwwwww\r\r2t3wwwwwwwww\r\r"
+
+test "the report accounts for every dollar, ton and kilogram" {
+  report = screen_after(whole_shift)
+  for line in [
+    "1 Standard            338    62.3 (62.0)         4.5 (5.0)         $33,800",
+    "2 Premium              94    67.1 (64.0)         4.5 (4.0)         $11,280",
+    "Loader's bill                                                        -$258",
+    "Earned                                                             $44,822",
+    "Shipped               432        273,842            19,440",
+    "Left on the piles     188        126,158             8,460",
+    "Dumped              1,600      1,078,720            72,000",
+    "Dug                 2,220      1,478,720            99,900",
+    "★☆☆☆☆  Greenhorn",
+  ] {
+    expect report.contains(line)
+  }
+}
+
+test "after the report, r replays the shift and n starts a new one" {
+  var game = sample_game()
+  _ = game.press(whole_shift + "r")
+  expect game.app.shift == Shift.from_seed(7)
+
+  game = sample_game()
+  Random.below.answer_next(41)
+  expect game.press(whole_shift + "n").contains("Shift 42 ")
+  expect game.app.shift == Shift.from_seed(42)
 }
