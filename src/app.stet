@@ -6,7 +6,7 @@ import ./shift { Move, Refusal, Shift }
 pub type Notice = nothing | moved(Load) | refused(Refusal)
 
 // On a receipt, the train has rolled some columns out of the station.
-pub type Screen = control_room | receipt(rolled: Size) | report
+pub type Screen = help | control_room | receipt(rolled: Size) | report
 
 pub data App { seed: Int, shift: Shift, screen: Screen = :control_room, notice: Notice = :nothing }
 

@@ -138,6 +138,7 @@ fn draw_status(edit frame: Frame, app: App) {
     ("1 2 3", "stockpile"),
     ("w", "waste dump"),
     ("Enter", "send train"),
+    ("?", "help"),
     ("q", "quit"),
   ])
 }

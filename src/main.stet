@@ -34,7 +34,7 @@ fn run_on_screen(edit app: App) -> ui.Ending {
 
 fn main() -> u8 {
   options = cli.read<Options>("truckdumps") catch e { return cli.report(e) }
-  var app = App.new(options.seed else random_seed())
+  var app = App { ..App(options.seed else random_seed()), screen: :help }
   ending = run_on_screen(edit app) catch e {
     return io.report(1, "truckdumps: can't use the terminal: {e}")
   }

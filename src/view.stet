@@ -3,6 +3,7 @@ import extra/term_ui as ui
 import extra/tui { Frame }
 import ./app { App, random_seed }
 import ./control_room
+import ./help
 import ./keys
 import ./paint
 import ./reports
@@ -20,6 +21,7 @@ pub fn show(edit app: App) {
 fn draw(edit frame: Frame, app: App) {
   paint.title_bar(edit frame, app.seed, app.shift.earnings())
   match app.screen {
+    :help => help.draw(edit frame)
     :control_room => control_room.draw(edit frame, app)
     :receipt(rolled) => reports.draw_receipt(edit frame, app.shift, rolled)
     :report => reports.draw_shift_report(edit frame, app.shift)
@@ -28,8 +30,15 @@ fn draw(edit frame: Frame, app: App) {
 
 fn handle_events(edit app: App) {
   match app.screen {
-    :control_room => for (key, move) in keys.move_keys() {
-      if ui.is_pressed(key) { app.play(move) }
+    :help => if ui.is_pressed(:enter) or ui.is_pressed(:escape) or ui.is_pressed(:char('?')) {
+      app.carry_on()
+    }
+    :control_room => {
+      for (key, move) in keys.move_keys() {
+        if ui.is_pressed(key) { app.play(move) }
+      }
+
+      if ui.is_pressed(:char('?')) { app.screen = :help }
     }
     :receipt(rolled) => {
       if rolled < train_panel.train_width and ui.every("roll", roll_time) {

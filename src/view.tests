@@ -133,3 +133,8 @@ test "after the report, r replays the shift and n starts a new one" {
   expect game.press(whole_shift + "n").contains("Shift 42 ")
   expect game.app.shift == Shift.from_seed(42)
 }
+
+test "the help gives the rules, and takes no move" {
+  expect screen_after("?").contains("A train has 8 wagons, and is due to leave every 12 trucks.")
+  expect screen_after("t?tw1" + each("\r", "\x1b", "?")) == screen_after("t")
+}
