@@ -8,7 +8,13 @@ pub type Notice = nothing | moved(Load) | refused(Refusal)
 // On a receipt, the train has rolled some columns out of the station.
 pub type Screen = help | control_room | receipt(rolled: Size) | report
 
-pub data App { seed: Int, shift: Shift, screen: Screen = :control_room, notice: Notice = :nothing }
+pub data App {
+  seed: Int,
+  shift: Shift,
+  screen: Screen = :control_room,
+  notice: Notice = :nothing,
+  is_confirming_quit: Bool = false,
+}
 
 pub fn App.new(seed: Int) -> App { App { seed, shift: Shift.from_seed(seed) } }
 
@@ -33,4 +39,8 @@ pub fn App.play(edit self, move: Move) {
 
 pub fn App.carry_on(edit self) {
   @screen = if @shift.is_over() { :report } else { :control_room }
+}
+
+pub fn App.is_mid_shift(self) -> Bool {
+  not @shift.yard.received.is_empty() and not @shift.is_over()
 }

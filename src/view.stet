@@ -14,8 +14,40 @@ const roll_time = 25ms
 
 // This runs again after every key or timer, so change the state only inside a handler.
 pub fn show(edit app: App) {
-  ui.canvas((edit frame) => draw(edit frame, app))
-  handle_events(edit app)
+  ui.with_size((columns, rows) => {
+    if columns < paint.columns or rows < paint.rows {
+      ui.text(
+        "Make the terminal at least {paint.columns} by {paint.rows} to play, or press q to quit."
+      )
+    } else {
+      ui.canvas((edit frame) => draw_centered(edit frame, app))
+      handle_events(edit app)
+    }
+  })
+
+  // Nothing is saved, and q is next to keys that are pressed all the time.
+  if ui.is_pressed(:char('q')) {
+    if app.is_mid_shift() { app.is_confirming_quit = true } else { ui.quit() }
+  }
+
+  if app.is_confirming_quit { confirm_quit(edit app) }
+}
+
+fn confirm_quit(edit app: App) {
+  ui.dialog("quit", "Walk off this shift?", () => {
+    if ui.is_pressed(:char('y'), help: "quit") { ui.quit() }
+    if ui.is_pressed(:char('n'), help: "keep playing") or ui.is_pressed(:escape) {
+      app.is_confirming_quit = false
+    }
+
+    ui.key_help()
+  })
+}
+
+fn draw_centered(edit frame: Frame, app: App) {
+  var page = Frame.new((paint.columns, paint.rows))
+  draw(edit page, app)
+  frame.put_frame((frame.columns - page.columns) / 2, (frame.rows - page.rows) / 2, page)
 }
 
 fn draw(edit frame: Frame, app: App) {
@@ -52,6 +84,4 @@ fn handle_events(edit app: App) {
       if ui.is_pressed(:char('r')) { app = App(app.seed) }
     }
   }
-
-  if ui.is_pressed(:char('q')) { ui.quit() }
 }

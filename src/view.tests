@@ -138,3 +138,38 @@ test "the help gives the rules, and takes no move" {
   expect screen_after("?").contains("A train has 8 wagons, and is due to leave every 12 trucks.")
   expect screen_after("t?tw1" + each("\r", "\x1b", "?")) == screen_after("t")
 }
+
+fn has_quit_after(typed: Str) -> Bool {
+  var game = sample_game()
+  _ = game.press(typed)
+  game.session.has_quit()
+}
+
+test "q asks first if there's a shift to lose" {
+  expect has_quit_after("q") and has_quit_after(whole_shift + "q") and has_quit_after("tqy")
+  expect not has_quit_after(each("tq", "tqq", "tqny", "ty"))
+  expect screen_after("tq").contains("Walk off this shift?")
+  expect screen_after("tqtw1" + each("n", "\x1b")) == screen_after("t")
+}
+
+test "a terminal that's too small says so, and takes no move until it's larger" {
+  var game = sample_game()
+  game.session.resize(each((79, 24), (80, 23)))
+  expect game.press("t").contains("at least 80 by 24")
+  game.session.resize((80, 24))
+  expect game.press("") == screen_after("")
+}
+
+test "a larger terminal has the game in its middle" {
+  var game = sample_game()
+  game.session.resize((100, 30))
+  expect game.press("").lines()[3].starts_with(" ".repeat(11) + "WHERE THIS TRUCK DUMPS")
+}
+
+test "a terminal can be resized to anything" (columns: u8, rows: u8) {
+  var game = sample_game()
+  _ = game.press("t1")
+  game.session.resize((Int(columns), Int(rows)))
+  _ = game.press("qy")
+  expect game.session.has_quit()
+}
