@@ -1,22 +1,31 @@
 // A Session runs the view with no terminal.
+import random
 import ./contract { Contract }
+import ./ore { Load }
+import ./players { Player }
 import ./samples { load, numbers }
-import ./shift { Shift }
+import ./shift { Move, Shift }
 
 type Game { app: App, session: ui.Session }
 
 // Two trains. Load n weighs 80 + n tons, and has 60.1 + n/2 iron and 4.5 impurity.
 fn sample_game() -> Game {
   dug = List.filled_by(24, at => load(at + 1, tons: 81 + at, iron: 606 + 5 * at))
-  shift = Shift(dug, [Contract.standard, Contract.premium])
+  game_of(Shift(dug, [Contract.standard, Contract.premium]))
+}
+
+fn game_of(shift: Shift) -> Game {
   Game { app: App { seed: 7, shift }, session: ui.Session.new((80, 24)) }
+}
+
+fn Game.render(edit self) -> Frame {
+  @session.render((edit provider) => with ui.View = edit provider { show(edit @app) })
 }
 
 // Returns the text on the screen after these keys.
 fn Game.press(edit self, typed: Str) -> Text {
   @session.send_keys(typed)
-  frame = @session.render((edit provider) => with ui.View = edit provider { show(edit @app) })
-  frame.text()
+  @render().text()
 }
 
 fn screen_after(typed: Str) -> Text {
@@ -172,4 +181,55 @@ test "a terminal can be resized to anything" (columns: u8, rows: u8) {
   game.session.resize((Int(columns), Int(rows)))
   _ = game.press("qy")
   expect game.session.has_quit()
+}
+
+// The same shift, but each load that's still a secret is as bad as its estimate allows. A load that
+// has been shipped is left alone, since its train's pay rightly depends on it.
+fn with_other_secrets(shift: Shift) -> Shift {
+  dug = shift.dug.map(real => {
+    is_secret = real.number + 4 > shift.yard.received.size and not shift.yard.shipped.has(real)
+    if is_secret {
+      Load(real.number, real.tons, real.estimate, real.estimate.worst())
+    } else {
+      real
+    }
+  })
+
+  Shift(dug, shift.timetable)
+}
+
+type TruckCount = Int where 0 <= it <= 72
+
+test "no figure or color gives away a result that isn't due" (
+  seed: Int,
+  player: Player,
+  trucks: TruckCount,
+) {
+  var game = game_of(Shift.from_seed(seed)), moves = List<Move>()
+  while game.app.shift.yard.received.size < trucks {
+    moves.push(player.choose(game.app.shift))
+    game.app.play(moves[moves.size - 1])
+    game.app.carry_on()
+  }
+
+  var twin = game_of(with_other_secrets(game.app.shift))
+  for move in moves {
+    twin.app.play(move)
+    twin.app.carry_on()
+  }
+
+  expect game.render().runs() == twin.render().runs()
+}
+
+test "random keys reach the report, and every screen on the way can be drawn" {
+  var rng = random.new(each(0..5))
+  var game = game_of(Shift.from_seed(rng.below(1000)))
+  while game.app.screen is not :report {
+    _ = game.press(
+      rng.choice(["t", "w", "1", "2", "3", "a", "s", "d", "z", "x", "c", "?", "\r"])
+        else panic("there are keys")
+    )
+  }
+
+  expect game.press("").contains("Where it all went")
 }

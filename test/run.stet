@@ -1,6 +1,5 @@
-// Types into the built program, PROGRAM, on a terminal of its own, and checks what it draws.
-//
-// Keep this to starting, a key or two and quitting. Test whole screens with a ui.Session.
+// Plays a whole shift in the built program, PROGRAM, on a terminal of its own. The seed is
+// random, but these keys are allowed whatever the ore is.
 import exec
 import net
 import settings
@@ -25,11 +24,19 @@ fn main() {
     input_permit: exec.any_input(),
   }
 
-  // To pass arguments, write "{program} ARG" in place of `program`.
   :started(child) = exec.start(program, options) else panic("it didn't start")
   terminal = Exec.stream(child, :input) else panic("it has no terminal")
   var screen = tui.Pane.new(80, 24, 0)
-  wait_for(terminal, edit screen, "Shift")
+  wait_for(terminal, edit screen, "You run the control room")
+  for train in 1..=6 {
+    terminal.add("\r".bytes)
+    wait_for(terminal, edit screen, "Train {train} of 6")
+    terminal.add("tttt112twt2wazsx\r".bytes)
+    wait_for(terminal, edit screen, "Train {train} is away")
+  }
+
+  terminal.add("\r".bytes)
+  wait_for(terminal, edit screen, "Where it all went")
   terminal.add("q".bytes)
 
   // Read to the end, since it can't end while the terminal's buffer is full.
