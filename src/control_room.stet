@@ -127,8 +127,7 @@ fn draw_status(edit frame: Frame, app: App) {
   if app.notice is :refused(reason) {
     frame.put(0, status_row + 1, words.refusal(reason), Style { ..paint.bad, bold: true })
   } else if app.shift.trucks_until_due() == 0 {
-    prompt = "The train is due. Top it up from the piles if you like, then press Enter."
-    frame.put(0, status_row + 1, prompt, Style { ..paint.doubtful, bold: true })
+    frame.put(0, status_row + 1, due_prompt(app.shift.yard), Style { ..paint.doubtful, bold: true })
   } else if app.notice is :moved(load) {
     frame.put(0, status_row + 1, "#{load.number} → {whereabouts(app.shift.yard, load)}", plain)
   }
@@ -141,6 +140,14 @@ fn draw_status(edit frame: Frame, app: App) {
     ("?", "help"),
     ("q", "quit"),
   ])
+}
+
+fn due_prompt(yard: Yard) -> Str {
+  if yard.has_room(:train) and not yard.stockpiled().is_empty() {
+    return "The train is due. Top it up from the piles if you like, then press Enter."
+  }
+
+  "The train is due. Press Enter to send it."
 }
 
 // Tons are weighed as each truck arrives, so this gives nothing away.

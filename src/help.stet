@@ -29,14 +29,15 @@ pub fn draw(edit frame: Frame) {
     ("w", "tip it on the waste dump"),
     ("a s d", "load the top layer of pile 1, 2 or 3 into the train"),
     ("z x c", "take that layer to the dump, to reach what's under it"),
+    ("Enter", "send the train, once it's due"),
   ] {
     frame.put(4, 15 + at, names, paint.key)
     frame.put(12, 15 + at, action, paint.plain)
   }
 
-  frame.put(2, 21, "Green meets this train's contract,", paint.good)
-  frame.put(37, 21, "yellow might,", paint.doubtful)
-  frame.put(51, 21, "and red doesn't.", paint.bad)
+  frame.put(2, 22, "Green meets this train's contract,", paint.good)
+  frame.put(37, 22, "yellow might,", paint.doubtful)
+  frame.put(51, 22, "and red doesn't.", paint.bad)
   paint.key_hints(edit frame, 0, paint.rows - 1, [
     ("Enter", "go to the control room"),
     ("q", "quit"),

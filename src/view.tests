@@ -65,6 +65,12 @@ test "a refusal is explained until the next move" {
   expect screen_after("a3").contains("#1 → pile 3")
 }
 
+test "a train that's due offers a top-up only if one is possible" {
+  expect screen_after("1wwwwwwwwwww").contains("Top it up from the piles")
+  expect screen_after(each("1ttttttttwww", "twwwwwwwwwww"))
+    .contains("The train is due. Press Enter")
+}
+
 test "the train shows a range that narrows as its results arrive" {
   rough = screen_after("tt")
   expect rough.contains("≥ 62.0   60.5–63.5  ····■■■■■■■■│■■■■■■■■····  the rest needs ≥ 62.0")
