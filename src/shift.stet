@@ -37,6 +37,9 @@ pub type Shift {
   claim every at, departure in @departures { departure.contract == @timetable[at] }
   claim @departures.flat_map(departure => departure.wagons) == @yard.shipped
 
+  // No load is left aboard at the end, where the report wouldn't list it.
+  claim if @departures.size == @timetable.size { @yard.train.is_empty() }
+
 spec fn is_numbered(loads: [Load]) -> Bool {
   every at, load in loads { load.number == at + 1 }
 }
@@ -87,10 +90,23 @@ pub proof fn the_player_is_never_stuck(shift: Shift) {
   claim shift.is_over() or shift.refusal(:tip(:dump)) is none or shift.refusal(:send_train) is none
 }
 
+spec fn loads_at(yard: Yard, destination: Destination) -> [Load] {
+  match destination {
+    :train => yard.train
+    :pile(pile) => yard.piles[pile]
+    :dump => yard.dump
+  }
+}
+
 pub fn Shift.play(edit self, move: Move) {
   claim fails == ((old self).refusal(move) is not none)
   claim if fails { self == old self }
   claim @dug == old @dug and @timetable == old @timetable
+
+  // A tip puts the next truck's load where the player asked.
+  claim if succeeds and move is :tip(destination) {
+    loads_at(@yard, destination) == loads_at(old @yard, destination) + [(old self).line()[0]]
+  }
 
   // A reclaim takes that pile's top layer to where the player asked.
   claim if succeeds and move is :reclaim(pile, outlet) {
