@@ -15,3 +15,19 @@ SPEC.md is a short brief. These are the readings that were chosen.
 5. **The lab is late, but exact.** A load's true quality is hidden until its result is due.
 6. **A train pays for what's really in it,** once, and better ore never pays less.
 7. **I'm never stuck.** There's a move until the shift is over, and a refused one changes nothing.
+
+## Other rules that a player would notice
+- When a train is due, the trucks wait and the loader still works. A train can't leave early, but it
+  can leave partly filled or empty.
+- A load can't be taken off the train or the dump, or moved from one pile to another.
+- A load weighs 80 to 120 tons, and its weight is shown exactly.
+- The truth is equally likely to be anywhere in a truck's range.
+- Ore comes in runs of four trucks from one face of the pit, and every 24 trucks visit all six faces.
+- Every shift has the same six contracts. Bulk is first, and the seed shuffles the rest.
+- A blend's iron is rounded down to a tenth of a percent, and its impurity up.
+- A receipt shows its train's true blend, even if some of those loads have no lab result yet.
+- The iron in each place is totaled only in the final report, since it would give results away.
+- Ore that's left on a pile at the end earns nothing. Earnings can be negative.
+- The ranks begin at $300,000, $380,000, $450,000 and $500,000.
+- Nothing is saved, so `q` asks first in the middle of a shift. Ctrl-C doesn't.
+- A terminal that's too small takes no moves until it's made larger.
