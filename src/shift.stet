@@ -98,20 +98,63 @@ spec fn loads_at(yard: Yard, destination: Destination) -> [Load] {
   }
 }
 
+spec fn destination_of(outlet: Outlet) -> Destination {
+  if outlet is :train { :train } else { :dump }
+}
+
 pub fn Shift.play(edit self, move: Move) {
   claim fails == ((old self).refusal(move) is not none)
   claim if fails { self == old self }
   claim @dug == old @dug and @timetable == old @timetable
 
-  // A tip puts the next truck's load where the player asked.
+  // A tip puts the next truck's load where the player asked, and no other load moves.
   claim if succeeds and move is :tip(destination) {
-    loads_at(@yard, destination) == loads_at(old @yard, destination) + [(old self).line()[0]]
+    every place: Destination {
+      loads_at(@yard, place)
+        == if place == destination {
+          loads_at(old @yard, place) + [(old self).line()[0]]
+        } else {
+          loads_at(old @yard, place)
+        }
+    }
   }
 
-  // A reclaim takes that pile's top layer to where the player asked.
+  // A reclaim takes that pile's top layer to where the player asked, and no other load moves.
   claim if succeeds and move is :reclaim(pile, outlet) {
-    (old @yard).piles[pile]
-      == @yard.piles[pile] + (if outlet is :train { @yard.train } else { @yard.dump }).last_items(1)
+    (old @yard).piles[pile].last() is some(top) and every place: Destination {
+      if place == :pile(pile) {
+        loads_at(@yard, place) + [top] == loads_at(old @yard, place)
+      } else if place == destination_of(outlet) {
+        loads_at(@yard, place) == loads_at(old @yard, place) + [top]
+      } else {
+        loads_at(@yard, place) == loads_at(old @yard, place)
+      }
+    }
+  }
+
+  // A train takes all of its own loads away and no others, and nothing else ships a load.
+  claim if succeeds and move is :send_train {
+    @yard.shipped == (old @yard).shipped + (old @yard).train
+      and @yard.train.is_empty()
+      and @yard.piles == (old @yard).piles
+      and @yard.dump == (old @yard).dump
+  } else {
+    @yard.shipped == (old @yard).shipped
+  }
+
+  // Only a tip moves the line of trucks, and then by one.
+  claim if succeeds and move is :tip(_) {
+    @line() == (old self).line()[1..]
+  } else {
+    @line() == (old self).line()
+  }
+
+  // The loader charges for each ton of the layer that it lifts, and for nothing else.
+  claim if succeeds and move is :reclaim(pile, _) {
+    (old @yard).piles[pile].last() is some(top)
+      and @loader_bill == old @loader_bill + loader_fee * top.tons
+  } else {
+    @loader_bill == old @loader_bill
   }
 
   // Only sending a train adds one to those that pay, and it has just the loads that were aboard.
