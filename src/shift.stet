@@ -3,7 +3,7 @@ import random
 import ./contract { Contract }
 import ./ore { Load }
 import ./pit
-import ./yard { Destination, Outlet, Pile, Yard }
+import ./yard { Destination, Outlet, Pile, Yard, layers_per_pile, wagons_per_train }
 
 // A train is due to leave once this many trucks have tipped since the last one left.
 pub const trucks_per_train = 12
@@ -61,7 +61,12 @@ pub fn Shift.from_seed(seed: Int) -> Shift {
 // The loads that haven't been tipped, with the next one first.
 pub fn Shift.line(self) -> [Load] { @dug[@yard.received.size..] }
 
-pub fn Shift.is_over(self) -> Bool { @departures.size == @timetable.size }
+pub fn Shift.is_over(self) -> Bool {
+  // No shift ends with a truck still waiting, or a load aboard a train that never pays.
+  claim if result { @yard.received == @dug and @yard.train.is_empty() }
+
+  @departures.size == @timetable.size
+}
 
 // The contract of the train that's being loaded, or none once the shift is over.
 pub fn Shift.contract(self) -> Contract? { @timetable.get(@departures.size) }
@@ -73,7 +78,42 @@ pub fn Shift.trucks_until_due(self) -> Size {
 // The dollars that the trains have paid, less the loader's bill.
 pub fn Shift.earnings(self) -> Int { @departures.sum(departure => departure.pay()) - @loader_bill }
 
+// The moves that the rules allow. This reads the shift's fields, and shares no helper with the
+// code.
+spec fn is_allowed(shift: Shift, move: Move) -> Bool {
+  yard = shift.yard
+  tipped_for_this_train = yard.received.size - shift.departures.size * trucks_per_train
+  shift.departures.size < shift.timetable.size and match move {
+    :tip(destination) => tipped_for_this_train < trucks_per_train and can_take(yard, destination)
+    :reclaim(pile, outlet) => yard.piles[pile].size > 0 and can_take(yard, destination_of(outlet))
+    :send_train => tipped_for_this_train == trucks_per_train
+  }
+}
+
+spec fn can_take(yard: Yard, destination: Destination) -> Bool {
+  match destination {
+    :train => yard.train.size < wagons_per_train
+    :pile(pile) => yard.piles[pile].size < layers_per_pile
+    :dump => true
+  }
+}
+
+// Whether this is an honest thing to tell the player about that move.
+spec fn is_true_of(reason: Refusal, shift: Shift, move: Move) -> Bool {
+  match reason {
+    :shift_over => shift.departures.size == shift.timetable.size
+    :train_due => move is :tip(_) and is_allowed(shift, :send_train)
+    :train_not_due => move is :send_train and is_allowed(shift, :tip(:dump))
+    :train_full => move is :tip(:train) | :reclaim(_, :train) and not can_take(shift.yard, :train)
+    :pile_full => move is :tip(:pile(pile)) and not can_take(shift.yard, :pile(pile))
+    :pile_empty => move is :reclaim(pile, _) and shift.yard.piles[pile].is_empty()
+  }
+}
+
 pub fn Shift.refusal(self, move: Move) -> Refusal? {
+  claim (result is none) == is_allowed(self, move)
+  claim if result is some(reason) { is_true_of(reason, self, move) }
+
   if @is_over() { return :shift_over }
   is_due = @trucks_until_due() == 0
   match move {
@@ -88,6 +128,13 @@ pub fn Shift.refusal(self, move: Move) -> Refusal? {
 
 pub proof fn the_player_is_never_stuck(shift: Shift) {
   claim shift.is_over() or shift.refusal(:tip(:dump)) is none or shift.refusal(:send_train) is none
+}
+
+// No shift has more moves to go than this: two for a truck, one for a layer and one for a train.
+spec fn most_moves_left(shift: Shift) -> Int {
+  yard = shift.yard
+  layers = yard.piles[0].size + yard.piles[1].size + yard.piles[2].size
+  2 * (shift.dug.size - yard.received.size) + layers + shift.timetable.size - shift.departures.size
 }
 
 spec fn loads_at(yard: Yard, destination: Destination) -> [Load] {
@@ -105,7 +152,14 @@ spec fn destination_of(outlet: Outlet) -> Destination {
 pub fn Shift.play(edit self, move: Move) {
   claim fails == ((old self).refusal(move) is not none)
   claim if fails { self == old self }
+  claim every reason: Refusal {
+    if fails reason { (old self).refusal(move) == reason }
+  }
+
   claim @dug == old @dug and @timetable == old @timetable
+
+  // Every move brings the end nearer, so no shift can go on forever.
+  claim if succeeds { 0 <= most_moves_left(self) < most_moves_left(old self) }
 
   // A tip puts the next truck's load where the player asked, and no other load moves.
   claim if succeeds and move is :tip(destination) {
