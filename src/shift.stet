@@ -1,7 +1,7 @@
 // One game: a line of trucks, a timetable of trains, and the moves that the player may make.
 import random
 import ./contract { Contract }
-import ./ore { Load }
+import ./ore { Load, iron_in, tons_in }
 import ./pit
 import ./yard { Destination, Outlet, Pile, Yard, layers_per_pile, wagons_per_train }
 
@@ -40,6 +40,10 @@ pub type Shift {
   // No load is left aboard at the end, where the report wouldn't list it.
   claim if @departures.size == @timetable.size { @yard.train.is_empty() }
 
+  // The loader never charges for a load twice, or for one that's still on a pile.
+  claim @loader_bill
+    <= loader_fee * (tons_in(@yard.train) + tons_in(@yard.dump) + tons_in(@yard.shipped))
+
 spec fn is_numbered(loads: [Load]) -> Bool {
   every at, load in loads { load.number == at + 1 }
 }
@@ -47,11 +51,16 @@ spec fn is_numbered(loads: [Load]) -> Bool {
 pub fn Shift.new(dug: [Load], timetable: [Contract]) -> Shift {
   proved require is_numbered(dug) and dug.size == timetable.size * trucks_per_train
 
+  claim result.dug == dug and result.timetable == timetable
+  claim result.line() == dug and result.departures.is_empty() and result.earnings() == 0
+
   Shift { dug, timetable }
 }
 
 // The first train is always an easy one, since the stockpiles start empty.
 pub fn Shift.from_seed(seed: Int) -> Shift {
+  claim result.line().size == 72 and result.timetable.size == 6 and result.earnings() == 0
+
   var rng = random.new(seed)
   var timetable: List<Contract> = [:bulk, :standard, :standard, :clean, :premium, :premium]
   rng.shuffle(edit timetable[1..])
@@ -77,6 +86,16 @@ pub fn Shift.trucks_until_due(self) -> Size {
 
 // The dollars that the trains have paid, less the loader's bill.
 pub fn Shift.earnings(self) -> Int { @departures.sum(departure => departure.pay()) - @loader_bill }
+
+// The last row of the report is the sum of the three above it.
+pub proof fn the_report_adds_up(shift: Shift) {
+  require shift.is_over()
+
+  claim tons_in(shift.dug)
+    == tons_in(shift.yard.shipped) + tons_in(shift.yard.stockpiled()) + tons_in(shift.yard.dump)
+  claim iron_in(shift.dug)
+    == iron_in(shift.yard.shipped) + iron_in(shift.yard.stockpiled()) + iron_in(shift.yard.dump)
+}
 
 // The moves that the rules allow. This reads the shift's fields, and shares no helper with the
 // code.
@@ -218,6 +237,15 @@ pub fn Shift.play(edit self, move: Move) {
       and @departures[old @departures.size].wagons == (old @yard).train
   } else {
     @departures == old @departures
+  }
+
+  // A train adds its pay under the contract that was on show, and only the loader takes any away.
+  claim if (old self).earnings() returns before and @earnings() returns after {
+    if succeeds and move is :send_train {
+      (old self).contract() is some(contract) and after == before + contract.pay((old @yard).train)
+    } else {
+      after == before - (@loader_bill - old @loader_bill)
+    }
   }
 
   if @refusal(move) is some(reason) { fail reason }

@@ -58,7 +58,11 @@ spec fn is_oldest_first(layers: [Load]) -> Bool {
 
 pub fn Yard.new() -> Yard { Yard {} }
 
-pub fn Yard.stockpiled(self) -> List<Load> { @piles.flat_map(pile => pile) }
+pub fn Yard.stockpiled(self) -> List<Load> {
+  claim result == @piles[0] + @piles[1] + @piles[2]
+
+  @piles.flat_map(pile => pile)
+}
 
 pub fn Yard.has_room(self, destination: Destination) -> Bool {
   match destination {
