@@ -1,6 +1,8 @@
 // What the control room knows. The screen learns a load's quality only by asking the lab.
+part lab_proofs
+
 import ./contract { Contract }
-import ./ore { Estimate, Load, Span, blend, contents, lies_within }
+import ./ore { Estimate, Load, Span, blend, contents, impurity_in, iron_in, lies_within, tons_in }
 import ./shift { Shift }
 import ./yard { wagons_per_train }
 
@@ -40,21 +42,46 @@ pub fn Lab.forecast(self, loads: [Load]) -> Estimate? {
   claim (result is none) == loads.is_empty()
   claim if result is some(range) and blend(loads) is some(truth) { lies_within(truth, range) }
 
+  // It's no wider than it has to be: each end is the blend of that end of every load's range.
+  claim if result is some(range) {
+    range.iron.low == weigh(self, loads, known => known.iron.low) / tons_in(loads)
+      and range.iron.high == weigh(self, loads, known => known.iron.high) / tons_in(loads)
+      and range.impurity.low
+        == weigh(self, loads, known => known.impurity.low).ceil_div(tons_in(loads))
+      and range.impurity.high
+        == weigh(self, loads, known => known.impurity.high).ceil_div(tons_in(loads))
+  }
+
   if loads.is_empty() { return none }
   tons = contents(loads).tons
   least_iron = loads.sum(load => load.tons * @reading(load).iron.low)
   most_iron = loads.sum(load => load.tons * @reading(load).iron.high)
   least_impurity = loads.sum(load => load.tons * @reading(load).impurity.low)
   most_impurity = loads.sum(load => load.tons * @reading(load).impurity.high)
+  prove least_iron <= iron_in(loads) <= most_iron
+  prove least_impurity <= impurity_in(loads) <= most_impurity
   Estimate {
     iron: Span { low: least_iron / tons, high: most_iron / tons },
     impurity: Span { low: least_impurity.ceil_div(tons), high: most_impurity.ceil_div(tons) },
   }
 }
 
+// The kilograms in these loads, if each had this grade from the range that's shown for it.
+spec fn weigh(lab: Lab, loads: [Load], grade: fn(Estimate) -> Int) -> Int {
+  loads.sum(load => load.tons * grade(lab.reading(load)))
+}
+
 // The least and the most that a train with these loads could pay.
 pub fn Lab.pay_range(self, contract: Contract, loads: [Load]) -> (Size, Size) {
   claim result.0 <= contract.pay(loads) <= result.1
+
+  // Its ends are what the worst and the best blend in the forecast would pay.
+  claim if @forecast(loads) is some(range) {
+    result.0 == tons_in(loads) * contract.rate(range.worst())
+      and result.1 == tons_in(loads) * contract.rate(range.best())
+  } else {
+    result == (0, 0)
+  }
 
   range = @forecast(loads) else return (0, 0)
   tons = contents(loads).tons

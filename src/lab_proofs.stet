@@ -1,0 +1,72 @@
+// Two things that the lab's ranges promise, besides holding the truth: they're as narrow as the
+// results allow, and no narrower.
+part of lab
+
+// A range of 0 to 100% would hold the truth too.
+pub proof fn a_forecast_ends_exact(lab: Lab, contract: Contract, loads: [Load]) {
+  require every load in loads { lab.has_result(load) }
+
+  claim if lab.forecast(loads) is some(range) { range.worst() == range.best() }
+  claim if lab.pay_range(contract, loads) returns pay { pay.0 == pay.1 }
+
+  sum_same(
+    loads,
+    load => load.tons * lab.reading(load).iron.low,
+    load => load.tons * lab.reading(load).iron.high,
+  )
+  sum_same(
+    loads,
+    load => load.tons * lab.reading(load).impurity.low,
+    load => load.tons * lab.reading(load).impurity.high,
+  )
+}
+
+// The player can't tell these loads apart. They differ at most in a truth that isn't reported yet.
+spec fn look_alike(lab: Lab, one: Load, other: Load) -> Bool {
+  one.number == other.number
+    and one.tons == other.tons
+    and one.estimate == other.estimate
+    and (one.number > lab.reported or one.truth == other.truth)
+}
+
+// Nothing that the lab says of a load or a train depends on a result that isn't due.
+pub proof fn no_result_leaks_early(lab: Lab, contract: Contract, loads: [Load], twins: [Load]) {
+  require loads.size == twins.size
+  require every at in 0..loads.size { look_alike(lab, loads[at], twins[at]) }
+
+  claim every at in 0..loads.size { lab.reading(loads[at]) == lab.reading(twins[at]) }
+  claim if lab.forecast(loads) returns range and lab.forecast(twins) returns same { range == same }
+  claim if lab.pay_range(contract, loads) returns pay
+      and lab.pay_range(contract, twins) returns same {
+    pay == same
+  }
+
+  claim lab.advice(contract, loads) == lab.advice(contract, twins)
+
+  sums_agree(loads, twins, load => Int(load.tons))
+  sums_agree(loads, twins, load => load.tons * lab.reading(load).iron.low)
+  sums_agree(loads, twins, load => load.tons * lab.reading(load).iron.high)
+  sums_agree(loads, twins, load => load.tons * lab.reading(load).impurity.low)
+  sums_agree(loads, twins, load => load.tons * lab.reading(load).impurity.high)
+  sums_agree(
+    loads,
+    twins,
+    load => load.tons * (contract.min_iron - lab.reading(load).middle().iron),
+  )
+  sums_agree(
+    loads,
+    twins,
+    load => load.tons * (contract.max_impurity - lab.reading(load).middle().impurity),
+  )
+}
+
+proof fn sums_agree(loads: [Load], twins: [Load], amount: fn(Load) -> Int) {
+  require loads.size == twins.size
+  require every at in 0..loads.size { amount(loads[at]) == amount(twins[at]) }
+
+  claim loads.sum(amount) == twins.sum(amount)
+
+  if loads.size > 0 {
+    sums_agree(loads[..loads.size - 1], twins[..twins.size - 1], amount)
+  }
+}
