@@ -21,7 +21,34 @@ pub fn App.new(seed: Int) -> App { App { seed, shift: Shift.from_seed(seed) } }
 // Short enough to tell to a friend.
 pub fn random_seed() -> Int { 1 + Random.below(99_999) }
 
+// This is for claims, which can't call a method that edits.
+fn after_move(shift: Shift, move: Move) -> Shift {
+  var after = copy shift
+  after.play(move) catch _ {}
+  after
+}
+
 pub fn App.play(edit self, move: Move) {
+  claim never panics
+
+  // The shift changes by this move and nothing else.
+  claim @shift == after_move(old @shift, move) and @seed == old @seed
+
+  // The notice gives the real reason for a refusal, or names the load that really moved.
+  claim if (old @shift).refusal(move) is some(reason) {
+    @notice == :refused(reason)
+  } else {
+    match move {
+      :tip(_) => @notice is :moved(load) and @shift.yard.received.last() == load
+      :reclaim(pile, _) => @notice is :moved(load) and (old @shift).yard.piles[pile].last() == load
+      :send_train => @notice is :nothing
+    }
+  }
+
+  // Every train that leaves gets a receipt, and nothing else changes the screen.
+  claim @screen
+    == if @shift.departures.size > (old @shift).departures.size { :receipt(0) } else { old @screen }
+
   before = @shift
   @shift.play(move) catch reason {
     @notice = :refused(reason)

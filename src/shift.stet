@@ -8,6 +8,9 @@ import ./yard { Destination, Outlet, Pile, Yard, layers_per_pile, wagons_per_tra
 // A train is due to leave once this many trucks have tipped since the last one left.
 pub const trucks_per_train = 12
 
+// The timetable and the final report have room for this many.
+const max_trains = 6
+
 // The dollars that the loader charges for each ton that it takes off a stockpile.
 pub const loader_fee = 3
 
@@ -27,6 +30,7 @@ pub type Shift {
   pub readonly departures: List<Departure> = [],
   pub readonly loader_bill: Size = 0,
 }
+  claim @timetable.size <= max_trains
   claim is_numbered(@dug) and @dug.size == @timetable.size * trucks_per_train
 
   // The yard has the loads that were dug, in order and unchanged, as far as the line has moved.
@@ -49,6 +53,7 @@ spec fn is_numbered(loads: [Load]) -> Bool {
 }
 
 pub fn Shift.new(dug: [Load], timetable: [Contract]) -> Shift {
+  proved require timetable.size <= max_trains
   proved require is_numbered(dug) and dug.size == timetable.size * trucks_per_train
 
   claim result.dug == dug and result.timetable == timetable
@@ -169,6 +174,7 @@ spec fn destination_of(outlet: Outlet) -> Destination {
 }
 
 pub fn Shift.play(edit self, move: Move) {
+  claim never panics
   claim fails == ((old self).refusal(move) is not none)
   claim if fails { self == old self }
   claim every reason: Refusal {
@@ -249,6 +255,10 @@ pub fn Shift.play(edit self, move: Move) {
   }
 
   if @refusal(move) is some(reason) { fail reason }
+
+  // So the loader's bill is far from overflowing.
+  prove tons_in(@yard.received) <= 120 * @yard.received.size
+  prove @loader_bill <= loader_fee * tons_in(@yard.received)
   match move {
     :tip(destination) => @yard.tip(@dug[@yard.received.size], destination)
     :reclaim(pile, outlet) => @loader_bill += loader_fee * @yard.reclaim(pile, outlet).tons
