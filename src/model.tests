@@ -4,20 +4,59 @@ import ./lab { Lab }
 import ./ore { Load }
 import ./shift { Move, Shift }
 
-type Place = line | train | pile(Int) | dump | gone
+pub type Place = line | train | pile(Int) | dump | gone
+
+// Iron and impurity are in tenths of a percent, and the price is in dollars a ton.
+pub data Terms { title: Text, min_iron: Int, max_impurity: Int, price: Int }
 
 // The model has no stacks. It only says where each load is, by its position in the line.
-type Model { dug: List<Load>, places: List<Place>, trains_gone: Int = 0, dollars: Int = 0 }
-
-fn Model.loads_in(self, place: Place) -> List<Load> {
-  @dug.filter(load => @places[load.number - 1] == place)
+pub data Model {
+  dug: List<Load>,
+  timetable: List<Terms>,
+  places: List<Place>,
+  boarded: List<List<Load>>,  // For each train, in the order that they got on.
+  trains_gone: Int = 0,
+  loader_bill: Int = 0,
 }
 
-fn Model.tipped(self) -> Int { @places.count(place => place != :line) }
+// Takes the loads and the order of the contracts from a shift that hasn't begun.
+pub fn Model.new(shift: Shift) -> Model {
+  Model {
+    dug: shift.dug,
+    timetable: shift.timetable.map(contract => terms(contract.name)),
+    places: List.filled(shift.dug.size, Place.line),
+    boarded: List.filled(shift.timetable.size, List<Load>()),
+  }
+}
+
+pub fn Model.place_of(self, load: Load) -> Place { @places[load.number - 1] }
+
+// The oldest is first.
+pub fn Model.loads_in(self, place: Place) -> List<Load> {
+  @dug.filter(load => @place_of(load) == place)
+}
+
+pub fn Model.tipped(self) -> Int { @places.count(place => place != :line) }
+pub fn Model.trucks_until_due(self) -> Int { (@trains_gone + 1) * 12 - @tipped() }
+pub fn Model.is_over(self) -> Bool { @trains_gone == @timetable.size }
+
+// The number of the last load that has a lab result.
+pub fn Model.reported(self) -> Int {
+  if @is_over() { @dug.size } else { max(@tipped() - 4, 0) }
+}
+
+pub fn Model.pay(self, train: Int) -> Int {
+  weight = weigh(@boarded[train])
+  weight.tons * @timetable[train].rate(weight)
+}
+
+pub fn Model.earnings(self) -> Int {
+  List.filled_by(@trains_gone, train => @pay(train)).sum() - @loader_bill
+}
 
 // Returns false if the move is refused.
-fn Model.play(edit self, move: Move, contract_name: Str) -> Bool {
-  is_due = @tipped() == (@trains_gone + 1) * 12
+pub fn Model.play(edit self, move: Move) -> Bool {
+  is_due = @trucks_until_due() == 0
   match move {
     :tip(destination) => {
       place: Place = match destination {
@@ -27,18 +66,17 @@ fn Model.play(edit self, move: Move, contract_name: Str) -> Bool {
       }
 
       if is_due or @is_full(place) { return false }
-      @places[@tipped()] = place
+      @put(@tipped(), place)
     }
     :reclaim(pile, outlet) => {
       place: Place = if outlet is :train { :train } else { :dump }
       newest = @places.find_last_where(other => other == :pile(pile)) else return false
       if @is_full(place) { return false }
-      @places[newest] = place
-      @dollars -= 3 * @dug[newest].tons
+      @put(newest, place)
+      @loader_bill += 3 * @dug[newest].tons
     }
     :send_train => {
       if not is_due { return false }
-      @dollars += pay_for(@loads_in(:train), contract_name)
       for edit place in @places {
         if place is :train { place = :gone }
       }
@@ -50,38 +88,50 @@ fn Model.play(edit self, move: Move, contract_name: Str) -> Bool {
   true
 }
 
-fn Model.is_full(self, place: Place) -> Bool {
+fn Model.put(edit self, at: Int, place: Place) {
+  @places[at] = place
+  if place is :train { @boarded[@trains_gone].push(@dug[at]) }
+}
+
+pub fn Model.is_full(self, place: Place) -> Bool {
   count = @loads_in(place).size
   (place is :train and count == 8) or (place is :pile(_) and count == 5)
 }
 
-table terms(contract_name: Str) -> (Int, Int, Int) {
-  "standard" => (620, 50, 100)
-  "premium"  => (640, 40, 140)
-  "clean"    => (610, 33, 120)
-  "bulk"     => (605, 65, 80)
+table terms(contract_name: Str) -> Terms {
+  "standard" => Terms { title: "Standard", min_iron: 620, max_impurity: 50, price: 100 }
+  "premium"  => Terms { title: "Premium", min_iron: 640, max_impurity: 40, price: 140 }
+  "clean"    => Terms { title: "Clean", min_iron: 610, max_impurity: 33, price: 120 }
+  "bulk"     => Terms { title: "Bulk", min_iron: 605, max_impurity: 65, price: 80 }
   else       => panic("the model doesn't know that contract")
 }
 
-// This counts the tenths that were missed one at a time, and never divides.
-fn pay_for(loads: [Load], contract_name: Str) -> Int {
-  (min_iron, max_impurity, price) = terms(contract_name)
-  var tons = 0, iron = 0, impurity = 0, missed = 0
+// A weight, and the kilograms of iron and of impurity in it.
+pub data Weight { tons: Int = 0, iron: Int = 0, impurity: Int = 0 }
+
+pub fn weigh(loads: [Load]) -> Weight {
+  var total = Weight {}
   for load in loads {
-    tons += load.tons
-    iron += load.tons * load.truth.iron
-    impurity += load.tons * load.truth.impurity
+    total.tons += load.tons
+    total.iron += load.tons * load.truth.iron
+    total.impurity += load.tons * load.truth.impurity
   }
 
-  for tenth in 1..=min_iron {
-    if iron < tenth * tons { missed += 1 }
+  total
+}
+
+// This counts the tenths that were missed one at a time, and never divides.
+pub fn Terms.rate(self, weight: Weight) -> Int {
+  var missed = 0
+  for tenth in 1..=@min_iron {
+    if weight.iron < tenth * weight.tons { missed += 1 }
   }
 
-  for tenth in max_impurity..1000 {
-    if impurity > tenth * tons { missed += 1 }
+  for tenth in @max_impurity..1000 {
+    if weight.impurity > tenth * weight.tons { missed += 1 }
   }
 
-  tons * if missed == 0 { price } else { max(price - 10 - 2 * missed, 0) }
+  if missed == 0 { @price } else { max(@price - 10 - 2 * missed, 0) }
 }
 
 fn in_order(loads: [Load]) -> List<Load> { loads.sorted_by(load => load.number) }
@@ -95,24 +145,34 @@ fn every_move() -> List<Move> {
   moves
 }
 
-// The favorite moves come up more often, so that some shifts fill their piles and trains.
+// Moves that finish the shift, with refused ones among them. The favorites come up more often, so
+// that some shifts fill their piles and trains.
+pub fn random_moves(seed: Int, favorites: [Move]) -> List<Move> {
+  var model = Model(Shift.from_seed(seed)), rng = random.new(seed), moves = List<Move>()
+  choices = every_move() + favorites
+  while not model.is_over() {
+    move = choices[rng.below(choices.size)]
+    _ = model.play(move)
+    moves.push(move)
+  }
+
+  moves
+}
+
 test "a whole shift of random moves agrees with the model" (seed: Int, favorites: [Move; 6]) {
-  var shift = Shift.from_seed(seed), rng = random.new(seed)
-  var model = Model { dug: shift.dug, places: List.filled(72, Place.line) }
-  var moves = every_move()
-  moves.extend(favorites)
-  while model.trains_gone < 6 {
-    move = moves[rng.below(moves.size)]
-    is_allowed = model.play(move, shift.timetable[model.trains_gone].name)
-    if is_allowed { shift.play(move) } else { expect shift.play(move) fails _ }
+  var shift = Shift.from_seed(seed), model = Model(shift)
+  expect model.dug.size == 72 and model.timetable.size == 6
+  for move in random_moves(seed, favorites) {
+    if model.play(move) { shift.play(move) } else { expect shift.play(move) fails _ }
 
     expect shift.line() == model.loads_in(:line)
     expect in_order(shift.yard.train) == model.loads_in(:train)
     for pile in 0..3 { expect shift.yard.piles[pile] == model.loads_in(:pile(pile)) }
     expect in_order(shift.yard.dump) == model.loads_in(:dump)
     expect in_order(shift.yard.shipped) == model.loads_in(:gone)
-    expect shift.earnings() == model.dollars
-    expect shift.is_over() == (model.trains_gone == 6)
-    expect Lab.of(shift).reported == if shift.is_over() { 72 } else { max(model.tipped() - 4, 0) }
+    expect shift.yard.shipped + shift.yard.train == model.boarded.flat_map(wagons => wagons)
+    expect shift.loader_bill == model.loader_bill and shift.earnings() == model.earnings()
+    expect shift.is_over() == model.is_over()
+    expect Lab.of(shift).reported == model.reported()
   }
 }
