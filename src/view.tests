@@ -4,28 +4,13 @@ import ./contract { Contract }
 import ./ore { Load }
 import ./players { Player }
 import ./samples { load, numbers }
+import ./screens { Game, game_of }
 import ./shift { Move, Shift }
-
-type Game { app: App, session: ui.Session }
 
 // Two trains. Load n weighs 80 + n tons, and has 60.1 + n/2 iron and 4.5 impurity.
 fn sample_game() -> Game {
   dug = List.filled_by(24, at => load(at + 1, tons: 81 + at, iron: 606 + 5 * at))
   game_of(Shift(dug, [Contract.standard, Contract.premium]))
-}
-
-fn game_of(shift: Shift) -> Game {
-  Game { app: App { seed: 7, shift }, session: ui.Session.new((80, 24)) }
-}
-
-fn Game.render(edit self) -> Frame {
-  @session.render((edit provider) => with ui.View = edit provider { show(edit @app) })
-}
-
-// Returns the text on the screen after these keys.
-fn Game.press(edit self, typed: Str) -> Text {
-  @session.send_keys(typed)
-  @render().text()
 }
 
 fn screen_after(typed: Str) -> Text {

@@ -1,0 +1,126 @@
+// After every key of a whole shift, each panel has to show just what the model says.
+import ./model { Model, Place, random_moves, weigh }
+import ./screens { Field, Screen, known, money, percent, watch_control_room }
+import ./shift { Move }
+
+fn Model.terms(self) -> model.Terms { @timetable[@trains_gone] }
+
+fn expect_trucks(screen: Screen, model: Model) {
+  remaining = model.trucks_until_due()
+  title = if remaining > 0 {
+    "{remaining} more before the train leaves"
+  } else {
+    "waiting for the train to leave"
+  }
+
+  expect screen.text(0, 1, 57).contains("Trucks · {title} ─")
+  expect screen.text(0, 2, 8) == if remaining > 0 { "next ▶" } else { "" }
+
+  line = model.loads_in(:line)
+  if line.is_empty() {
+    expect [2, 3, 4, 5].map(row => screen.text(0, row, 57)).join("") == "That was the last truck."
+    return
+  }
+
+  expect screen.text(0, 4, 8) == "iron" and screen.text(0, 5, 8) == "impurity"
+  for place in 0..4 {
+    column = 8 + 12 * place
+    if line.get(place) is some(load) {
+      screen.expect_tag(column + 2, 2, load, model)
+      (iron, impurity) = (Field { column, row: 4, width: 12 }, Field { column, row: 5, width: 12 })
+      screen.expect_grades(iron, impurity, known(model, load), model.terms())
+
+      // A truck is faint just when it will miss this train.
+      expect screen.style(column, 2).dim == (place >= remaining)
+    } else {
+      for row in 2..=5 { expect screen.text(column, row, 12) == "" }
+    }
+  }
+}
+
+// A load's iron and then its impurity, on one row.
+fn expect_grades_in_row(screen: Screen, column: Int, row: Int, load: Load, model: Model) {
+  (iron, impurity) = (Field { column, row, width: 6 }, Field { column: column + 6, row, width: 5 })
+  screen.expect_grades(iron, impurity, known(model, load), model.terms())
+}
+
+fn name_of(place: Place) -> Text {
+  match place {
+    :line => "still in line"
+    :train => "train"
+    :pile(pile) => "pile {pile + 1}"
+    :dump => "dump"
+    :gone => "shipped"
+  }
+}
+
+fn expect_results(screen: Screen, model: Model) {
+  for age in 0..4 {
+    (number, row) = (model.reported() - age, 2 + age)
+    if number >= 1 {
+      load = model.dug[number - 1]
+      expect screen.text(58, row, 4) == "#{number}"
+      expect_grades_in_row(screen, 62, row, load, model)
+      expect screen.text(73, row, 7) == name_of(model.place_of(load))
+    } else {
+      expect screen.text(58, row, 22) == if age == 0 { "None yet." } else { "" }
+    }
+  }
+}
+
+fn expect_piles(screen: Screen, model: Model) {
+  for pile, hints in ["a train z dump", "s train x dump", "d train c dump"] {
+    column = 20 * pile
+    expect screen.text(column, 14, 20).contains(" Pile {pile + 1} ")
+    expect screen.text(column, 20, 20) == hints
+
+    // The oldest layer is on the ground.
+    layers = model.loads_in(:pile(pile))
+    for height in 0..5 {
+      row = 19 - height
+      if layers.get(height) is some(load) {
+        screen.expect_tag(column, row, load, model)
+        expect_grades_in_row(screen, column + 9, row, load, model)
+      } else {
+        expect screen.text(column, row, 20) == "········"
+      }
+    }
+  }
+}
+
+fn expect_timetable(screen: Screen, model: Model) {
+  for later in 1..=5 {
+    train = model.trains_gone + later
+    expect screen.text(60, 14 + later, 20)
+      == if model.timetable.get(train) is some(terms) {
+        "{train + 1} ≥{percent(terms.min_iron)} ≤{percent(terms.max_impurity)} ${terms.price}/t"
+      } else if later == 1 {
+        "This is the last."
+      } else {
+        ""
+      }
+  }
+}
+
+fn expect_tally(screen: Screen, model: Model) {
+  places: List<List<Place>> = [[:train], [:pile(0), :pile(1), :pile(2)], [:dump], [:gone]]
+  tons = places.map(group => group.sum(place => weigh(model.loads_in(place)).tons))
+  [train, piles, dump, shipped] =
+    tons.map(amount => amount.with_commas()) else panic("there are four")
+  parts = "train {train} + piles {piles} + dump {dump} + shipped {shipped}"
+  expect screen.line(21) == "Tons tipped {tons.sum().with_commas()} = {parts}"
+}
+
+test "the control room shows each load, figure and color where the model has it" (
+  seed: Int,
+  favorites: [Move; 6],
+) {
+  watch_control_room(Shift.from_seed(seed), random_moves(seed, favorites), (screen, model) => {
+    screen.expect_title_bar(model)
+    expect_trucks(screen, model)
+    expect_results(screen, model)
+    expect_piles(screen, model)
+    expect_timetable(screen, model)
+    expect_tally(screen, model)
+  })
+}

@@ -1,0 +1,165 @@
+// Plays the game by its keys with no terminal, and reads figures back from the cells that it draws.
+// Nothing here uses the game's own keys, words or colors, so a slip in those can't hide.
+import extra/term_ui as ui
+import extra/tui { Color, Frame, Style }
+import ./app { App }
+import ./model { Model, Terms }
+import ./ore { Load }
+import ./shift { Move, Shift }
+import ./view
+
+pub data Game { app: App, session: ui.Session }
+
+pub fn game_of(shift: Shift) -> Game {
+  Game { app: App { seed: 7, shift }, session: ui.Session.new((80, 24)) }
+}
+
+pub fn Game.render(edit self) -> Frame {
+  @session.render((edit provider) => with ui.View = edit provider { view.show(edit @app) })
+}
+
+// Returns the text on the screen after these keys.
+pub fn Game.press(edit self, typed: Str) -> Text {
+  @session.send_keys(typed)
+  @render().text()
+}
+
+// The same, but with each cell's style.
+pub fn Game.look_after(edit self, typed: Str) -> Screen {
+  @session.send_keys(typed)
+  Screen(@render())
+}
+
+// As README.md lists them.
+pub fn key_for(move: Move) -> Str {
+  match move {
+    :tip(:train) => "t"
+    :tip(:pile(pile)) => ["1", "2", "3"][pile]
+    :tip(:dump) => "w"
+    :reclaim(pile, :train) => ["a", "s", "d"][pile]
+    :reclaim(pile, :dump) => ["z", "x", "c"][pile]
+    :send_train => "\r"
+  }
+}
+
+data Cell { char: Char = ' ', style: Style = Style {} }
+
+pub type Screen { rows: List<List<Cell>> }
+
+// Each of the game's characters is one cell wide.
+fn Screen.new(frame: Frame) -> Screen {
+  var rows = List<List<Cell>>()
+  for runs in frame.runs() {
+    var cells = List<Cell>()
+    for run in runs {
+      for char in run.text.chars { cells.push(Cell { char, style: run.style }) }
+    }
+
+    cells.grow_to(frame.columns, Cell {})
+    rows.push(cells)
+  }
+
+  Screen { rows }
+}
+
+pub fn Screen.style(self, column: Int, row: Int) -> Style { @rows[row][column].style }
+
+// The words in these cells, with one space between them.
+pub fn Screen.text(self, column: Int, row: Int, width: Int) -> Text {
+  var text = ""
+  for cell in @rows[row][column..column + width] { text.push_char(cell.char) }
+  text.words().list().join(" ")
+}
+
+pub fn Screen.line(self, row: Int) -> Text { @text(0, row, 80) }
+
+// The color of the first thing that's written in these cells.
+pub fn Screen.color(self, column: Int, row: Int, width: Int) -> Color {
+  first =
+    @rows[row][column..column + width].first_where(cell => cell.char != ' ') else return :usual
+  first.style.color
+}
+
+// The least and the most that a grade can be, in tenths of a percent.
+pub data Range { low: Int, high: Int }
+
+pub fn exactly(tenths: Int) -> Range { Range { low: tenths, high: tenths } }
+
+// Reads "61.3", "58–63" or "58.2–63.0".
+pub fn Screen.range(self, column: Int, row: Int, width: Int) -> Range? {
+  text = @text(column, row, width)
+  (low, high) = text.cut_text("–")
+  Range { low: try read_tenths(low), high: try read_tenths(high else low) }
+}
+
+fn read_tenths(text: Str) -> Int? {
+  (whole, fraction) = text.cut('.')
+  tenth = fraction else "0"
+  if tenth.size != 1 { return none }
+  10 * (try whole.to_int()) + (try tenth.to_int())
+}
+
+pub fn percent(tenths: Int) -> Text { (F64(tenths) / 10.0).to_fixed(1) }
+
+pub fn money(dollars: Int) -> Text { "${dollars.with_commas()}".replace("$-", "-$") }
+
+pub data Grades { iron: Range, impurity: Range }
+
+// All that the player may be told of a load's quality by now.
+pub fn known(model: Model, load: Load) -> Grades {
+  if load.number <= model.reported() {
+    return Grades { iron: exactly(load.truth.iron), impurity: exactly(load.truth.impurity) }
+  }
+
+  Grades {
+    iron: Range { low: load.estimate.iron.low, high: load.estimate.iron.high },
+    impurity: Range { low: load.estimate.impurity.low, high: load.estimate.impurity.high },
+  }
+}
+
+// As the help says, green meets the contract, yellow might, and red doesn't.
+table verdict(at_worst: Bool, at_best: Bool) -> Color {
+  true  | _     => :green
+  false | true  => :yellow
+  false | false => :red
+}
+
+// The first cell of a figure, and the room that it has.
+pub data Field { column: Int, row: Int, width: Int }
+
+pub fn Screen.expect_grades(self, iron: Field, impurity: Field, grades: Grades, terms: Terms) {
+  expect @range(iron.column, iron.row, iron.width) == grades.iron
+  expect @color(iron.column, iron.row, iron.width)
+    == verdict(grades.iron.low >= terms.min_iron, grades.iron.high >= terms.min_iron)
+  expect @range(impurity.column, impurity.row, impurity.width) == grades.impurity
+  expect @color(impurity.column, impurity.row, impurity.width) == verdict(
+    grades.impurity.high <= terms.max_impurity,
+    grades.impurity.low <= terms.max_impurity,
+  )
+}
+
+const ore_colors: [u8; 5] = [248, 187, 180, 209, 167]
+
+// A tag has the load's number and weight, on a color that depends only on what's known of its iron.
+pub fn Screen.expect_tag(self, column: Int, row: Int, load: Load, model: Model) {
+  expect @text(column, row, 8) == "#{load.number} {load.tons}t"
+
+  iron = known(model, load).iron
+  richness = [560, 600, 630, 650].count(step => iron.low + iron.high >= 2 * step)
+  expect @style(column, row).background == :numbered(ore_colors[richness])
+}
+
+pub fn Screen.expect_title_bar(self, model: Model) {
+  expect @line(0) == "WHERE THIS TRUCK DUMPS Shift 7 Earned {money(model.earnings())}"
+}
+
+// Types these moves, and calls `check` with the control room at the start and after each one.
+pub fn watch_control_room(shift: Shift, moves: [Move], check: fn(Screen, Model)) {
+  var game = game_of(shift), model = Model(shift)
+  check(game.look_after(""), model)
+  for move in moves {
+    has_receipt = model.play(move) and move is :send_train
+    screen = game.look_after(if has_receipt { "\r\r" } else { key_for(move) })
+    if not model.is_over() { check(screen, model) }
+  }
+}
