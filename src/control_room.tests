@@ -3,8 +3,6 @@ import ./model { Model, Place, random_moves, weigh }
 import ./screens { Field, Screen, known, money, percent, watch_control_room }
 import ./shift { Move }
 
-fn Model.terms(self) -> model.Terms { @timetable[@trains_gone] }
-
 fn expect_trucks(screen: Screen, model: Model) {
   remaining = model.trucks_until_due()
   title = if remaining > 0 {

@@ -40,6 +40,9 @@ pub fn Model.tipped(self) -> Int { @places.count(place => place != :line) }
 pub fn Model.trucks_until_due(self) -> Int { (@trains_gone + 1) * 12 - @tipped() }
 pub fn Model.is_over(self) -> Bool { @trains_gone == @timetable.size }
 
+// The contract of the train that's being loaded.
+pub fn Model.terms(self) -> Terms { @timetable[@trains_gone] }
+
 // The number of the last load that has a lab result.
 pub fn Model.reported(self) -> Int {
   if @is_over() { @dug.size } else { max(@tipped() - 4, 0) }
@@ -108,6 +111,10 @@ table terms(contract_name: Str) -> Terms {
 
 // A weight, and the kilograms of iron and of impurity in it.
 pub data Weight { tons: Int = 0, iron: Int = 0, impurity: Int = 0 }
+
+// Iron is rounded down to a tenth of a percent, and impurity up.
+pub fn Weight.iron_grade(self) -> Int { @iron / @tons }
+pub fn Weight.impurity_grade(self) -> Int { (@impurity + @tons - 1) / @tons }
 
 pub fn weigh(loads: [Load]) -> Weight {
   var total = Weight {}

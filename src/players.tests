@@ -17,6 +17,18 @@ pub fn Player.play_shift(self, seed: Int) -> Shift {
   shift
 }
 
+// The moves that the player makes in that shift.
+pub fn Player.moves(self, seed: Int) -> List<Move> {
+  var shift = Shift.from_seed(seed), moves = List<Move>()
+  while not shift.is_over() {
+    move = @choose(shift)
+    shift.play(move)
+    moves.push(move)
+  }
+
+  moves
+}
+
 pub fn Player.choose(self, shift: Shift) -> Move {
   if shift.trucks_until_due() == 0 {
     return if self is :planner { top_up(shift) } else { :send_train }

@@ -62,12 +62,16 @@ fn Screen.new(frame: Frame) -> Screen {
   Screen { rows }
 }
 
+fn Screen.cells(self, column: Int, row: Int, width: Int) -> [Cell] {
+  @rows[row][column..column + width]
+}
+
 pub fn Screen.style(self, column: Int, row: Int) -> Style { @rows[row][column].style }
 
 // The words in these cells, with one space between them.
 pub fn Screen.text(self, column: Int, row: Int, width: Int) -> Text {
   var text = ""
-  for cell in @rows[row][column..column + width] { text.push_char(cell.char) }
+  for cell in @cells(column, row, width) { text.push_char(cell.char) }
   text.words().list().join(" ")
 }
 
@@ -75,8 +79,7 @@ pub fn Screen.line(self, row: Int) -> Text { @text(0, row, 80) }
 
 // The color of the first thing that's written in these cells.
 pub fn Screen.color(self, column: Int, row: Int, width: Int) -> Color {
-  first =
-    @rows[row][column..column + width].first_where(cell => cell.char != ' ') else return :usual
+  first = @cells(column, row, width).first_where(cell => cell.char != ' ') else return :usual
   first.style.color
 }
 
@@ -147,6 +150,19 @@ pub fn Screen.expect_tag(self, column: Int, row: Int, load: Load, model: Model) 
   iron = known(model, load).iron
   richness = [560, 600, 630, 650].count(step => iron.low + iron.high >= 2 * step)
   expect @style(column, row).background == :numbered(ore_colors[richness])
+}
+
+// The engine begins at this column, and has eight wagons behind it.
+pub fn Screen.expect_wagons(self, column: Int, loads: [Load], model: Model) {
+  for wagon in 0..8 {
+    left = column + 9 + 9 * wagon
+    if left < 0 { continue }
+    if loads.get(wagon) is some(load) {
+      @expect_tag(left, 7, load, model)
+    } else {
+      expect @text(left, 7, 8) == "▌ ▐"
+    }
+  }
 }
 
 pub fn Screen.expect_title_bar(self, model: Model) {

@@ -1,0 +1,139 @@
+// After every key of a whole shift, the train has to show just what the model says.
+import extra/tui { Color }
+import ./model { Model, Weight, random_moves, weigh }
+import ./players { Player }
+import ./samples
+import ./screens { Field, Grades, Range, Screen, known, money, percent, watch_control_room }
+import ./shift { Move }
+
+fn expect_train(screen: Screen, model: Model) {
+  (terms, loads) = (model.terms(), model.boarded[model.trains_gone])
+  expect screen.line(6).starts_with("─ Train {model.trains_gone + 1} of 6 · {terms.title} ─")
+  screen.expect_wagons(0, loads, model)
+  for wagon in 0..8 {
+    column = 8 + 9 * wagon
+    if loads.get(wagon) is some(load) {
+      (iron, impurity) = (Field { column, row: 9, width: 9 }, Field { column, row: 10, width: 9 })
+      screen.expect_grades(iron, impurity, known(model, load), terms)
+    } else {
+      expect screen.text(column, 9, 9) == "" and screen.text(column, 10, 9) == ""
+    }
+  }
+
+  expect screen.text(0, 11, 19) == "Iron ≥ {percent(terms.min_iron)}"
+  expect screen.text(0, 12, 19) == "Impurity ≤ {percent(terms.max_impurity)}"
+  expect screen.text(0, 13, 19) == "Pays ${terms.price}/t"
+  if loads.is_empty() {
+    expect [11, 12, 13].map(row => screen.text(19, row, 61)).join("") == "The train is empty."
+  } else {
+    expect_forecast(screen, model, loads)
+    expect_advice(screen, model, loads)
+  }
+}
+
+fn expect_forecast(screen: Screen, model: Model, loads: [Load]) {
+  (terms, truth) = (model.terms(), weigh(loads))
+  var worst = Weight { tons: truth.tons }, best = Weight { tons: truth.tons }
+  for load in loads {
+    grades = known(model, load)
+    worst.iron += load.tons * grades.iron.low
+    worst.impurity += load.tons * grades.impurity.high
+    best.iron += load.tons * grades.iron.high
+    best.impurity += load.tons * grades.impurity.low
+  }
+
+  iron = Range { low: worst.iron_grade(), high: best.iron_grade() }
+  impurity = Range { low: best.impurity_grade(), high: worst.impurity_grade() }
+  screen.expect_grades(
+    Field { column: 19, row: 11, width: 11 },
+    Field { column: 19, row: 12, width: 11 },
+    Grades { iron, impurity },
+    terms,
+  )
+  expect_gauge(screen, 11, iron.low - terms.min_iron, iron.high - terms.min_iron)
+  expect_gauge(screen, 12, terms.max_impurity - impurity.high, terms.max_impurity - impurity.low)
+
+  (least, most) = (truth.tons * terms.rate(worst), truth.tons * terms.rate(best))
+  pay = if least == most { money(least) } else { "{money(least)}–{money(most)}" }
+  expect screen.text(19, 13, 61) == "{pay} for {truth.tons} t as it stands"
+
+  // So what's on the screen holds the truth.
+  expect iron.low <= truth.iron_grade() <= iron.high
+  expect impurity.low <= truth.impurity_grade() <= impurity.high
+  expect least <= model.pay(model.trains_gone) <= most
+}
+
+// The blend beats its limit by `least` to `most` tenths. A cell is lit if that takes in either of
+// its own two tenths, and it's green if those meet the contract.
+fn expect_gauge(screen: Screen, row: Int, least: Int, most: Int) {
+  expect screen.text(42, row, 1) == "│"
+  for (first_column, first_margin, color) in [(30, -24, Color.red), (43, 0, Color.green)] {
+    for cell in 0..12 {
+      (column, margin) = (first_column + cell, first_margin + 2 * cell)
+      mark = if column == 30 and least < margin {
+        "◀"
+      } else if column == 54 and most > margin + 1 {
+        "▶"
+      } else if least <= margin + 1 and margin <= most {
+        "■"
+      } else {
+        "·"
+      }
+
+      expect screen.text(column, row, 1) == mark
+      expect screen.color(column, row, 1) == if mark == "·" { :usual } else { color }
+    }
+  }
+}
+
+// If each load is in the middle of its range, and each empty wagon gets 100 tons, the figure that's
+// advised has to be just enough.
+fn expect_advice(screen: Screen, model: Model, loads: [Load]) {
+  if loads.size == 8 {
+    expect screen.text(55, 11, 25) == "" and screen.text(55, 12, 25) == ""
+    return
+  }
+
+  (terms, to_come) = (model.terms(), 100 * (8 - loads.size))
+  tons = weigh(loads).tons + to_come
+  iron = loads.sum(load => load.tons * middle(known(model, load).iron))
+  impurity = loads.sum(load => load.tons * middle(known(model, load).impurity))
+  expect screen.text(55, 11, 25)
+    == advice("≥", step: 1, grade => iron + to_come * grade >= terms.min_iron * tons)
+  expect screen.text(55, 12, 25)
+    == advice("≤", step: -1, grade => impurity + to_come * grade <= terms.max_impurity * tons)
+}
+
+fn middle(range: Range) -> Int { (range.low + range.high) / 2 }
+
+// Tries every grade, from the worst to the best.
+fn advice(sign: Str, step: Int, will_do: fn(Int) -> Bool) -> Text {
+  worst = if step > 0 { 0 } else { 1000 }
+  if will_do(worst - step) { return "any ore will do" }
+  for better_by in 0..=1000 {
+    grade = worst + step * better_by
+    if will_do(grade) { return "the rest needs {sign} {percent(grade)}" }
+  }
+
+  "the rest can't fix it"
+}
+
+test "the train shows its wagons, forecast, gauges and advice as the model has them" (
+  seed: Int,
+  favorites: [Move; 6],
+) {
+  watch_control_room(Shift.from_seed(seed), random_moves(seed, favorites), expect_train)
+}
+
+test "and so does a train that's loaded with care, whose blend is close to its limits" {
+  seed = each(0..4)
+  watch_control_room(Shift.from_seed(seed), Player.planner.moves(seed), expect_train)
+}
+
+// No pit digs these, but they reach the advice's other answers.
+test "and so does a train of nearly pure iron, or of none" {
+  (iron, impurity) = each((960, 0), (0, 960))
+  dug = List.filled_by(72, at => samples.load(at + 1, iron: iron, impurity: impurity))
+  shift = Shift(dug, List.filled(6, Contract.standard))
+  watch_control_room(shift, List.filled(8, Move.tip(:train)), expect_train)
+}
