@@ -47,7 +47,7 @@ data Cell { char: Char = ' ', style: Style = Style {} }
 pub type Screen { rows: List<List<Cell>> }
 
 // Each of the game's characters is one cell wide.
-fn Screen.new(frame: Frame) -> Screen {
+pub fn Screen.new(frame: Frame) -> Screen {
   var rows = List<List<Cell>>()
   for runs in frame.runs() {
     var cells = List<Cell>()

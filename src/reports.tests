@@ -1,0 +1,143 @@
+// Each receipt of a whole shift, and then the report, has to show just what the model says.
+import ./model { Model, random_moves, weigh }
+import ./players { Player }
+import ./screens { Field, Grades, Screen, exactly, game_of, key_for, money, percent }
+import ./shift { Move }
+
+fn true_grades(loads: [Load]) -> Grades {
+  weight = weigh(loads)
+  Grades { iron: exactly(weight.iron_grade()), impurity: exactly(weight.impurity_grade()) }
+}
+
+fn expect_receipt(screen: Screen, model: Model) {
+  train = model.trains_gone - 1
+  (terms, loads) = (model.timetable[train], model.boarded[train])
+  screen.expect_title_bar(model)
+  expect screen.line(6).starts_with("─ Train {train + 1} is away ─")
+  screen.expect_wagons(0, loads, model)
+
+  settlement = List.filled_by(13, at => screen.line(10 + at)).filter(line => line != "")
+  if loads.is_empty() {
+    expect settlement == ["It left empty, and pays nothing."]
+    return
+  }
+
+  (weight, grades) = (weigh(loads), true_grades(loads))
+  rate = terms.rate(weight)
+  expect settlement == [
+    "True contents {terms.title} contract",
+    "Iron {percent(grades.iron.low)} ≥ {percent(terms.min_iron)}",
+    "Impurity {percent(grades.impurity.low)} ≤ {percent(terms.max_impurity)}",
+    if rate == terms.price {
+      "On spec, so it earns the full price."
+    } else {
+      "Off spec, so it loses ${terms.price - rate} a ton."
+    },
+    "{weight.tons} t × ${rate} = {money(model.pay(train))}",
+  ]
+
+  (iron, impurity) =
+    (Field { column: 29, row: 12, width: 4 }, Field { column: 29, row: 13, width: 4 })
+  screen.expect_grades(iron, impurity, grades, terms)
+  expect screen.color(0, 15, 80) == if rate == terms.price { :green } else { :red }
+}
+
+fn expect_takings(screen: Screen, model: Model) {
+  expect screen.line(2) == "Train Tons Iron (need) Impurity (max) Paid"
+  for train, terms in model.timetable {
+    (row, loads) = (3 + train, model.boarded[train])
+    expect screen.text(0, row, 31) == "{train + 1} {terms.title} {weigh(loads).tons}"
+    expect screen.text(35, row, 15) == "({percent(terms.min_iron)})"
+    expect screen.text(54, row, 26) == "({percent(terms.max_impurity)}) {money(model.pay(train))}"
+    if loads.is_empty() {
+      expect screen.text(31, row, 4) == "" and screen.text(50, row, 4) == ""
+    } else {
+      (iron, impurity) = (Field { column: 31, row, width: 4 }, Field { column: 50, row, width: 4 })
+      screen.expect_grades(iron, impurity, true_grades(loads), terms)
+    }
+  }
+
+  expect screen.line(9) == "Loader's bill {money(-model.loader_bill)}"
+  expect screen.line(10) == "Earned {money(model.earnings())}"
+}
+
+fn expect_accounts(screen: Screen, model: Model) {
+  on_piles = model.dug.filter(load => model.place_of(load) is :pile(_))
+  expect screen.line(13) == "Tons Iron, kg Impurity, kg"
+  for at, (name, weight) in [
+    ("Shipped", weigh(model.loads_in(:gone))),
+    ("Left on the piles", weigh(on_piles)),
+    ("Dumped", weigh(model.loads_in(:dump))),
+    ("Dug", weigh(model.dug)),
+  ] {
+    figures = [weight.tons, weight.iron, weight.impurity].map(amount => amount.with_commas())
+    expect screen.line(14 + at) == "{name} {figures.join(" ")}"
+  }
+}
+
+table rank_lines(earnings: Int) -> (Str, Str) {
+  ..=299_999        => ("★☆☆☆☆ Greenhorn", "Earn $300,000 to make Truck spotter.")
+  300_000..=379_999 => ("★★☆☆☆ Truck spotter", "Earn $380,000 to make Dispatcher.")
+  380_000..=449_999 => ("★★★☆☆ Dispatcher", "Earn $450,000 to make Grade controller.")
+  450_000..=499_999 => ("★★★★☆ Grade controller", "Earn $500,000 to make Blend master.")
+  else              => ("★★★★★ Blend master", "")
+}
+
+fn expect_rank(screen: Screen, earnings: Int) {
+  (rank, next) = rank_lines(earnings)
+  expect screen.line(20) == rank and screen.line(21) == next
+}
+
+fn expect_receipts_and_report(seed: Int, moves: [Move]) {
+  shift = Shift.from_seed(seed)
+  var game = game_of(shift), model = Model(shift), typed = ""
+  for move in moves {
+    typed.add(key_for(move))
+    if model.play(move) and move is :send_train {
+      expect_receipt(game.look_after(typed), model)
+      typed = "\r"
+    }
+  }
+
+  report = game.look_after(typed)
+  report.expect_title_bar(model)
+  expect_takings(report, model)
+  expect_accounts(report, model)
+  expect_rank(report, model.earnings())
+}
+
+test "each receipt and the report agree with the model" (seed: Int, favorites: [Move; 6]) {
+  expect_receipts_and_report(seed, random_moves(seed, favorites))
+}
+
+test "and so they do for players who meet their contracts" (seed: Int, player: Player) {
+  expect_receipts_and_report(seed, player.moves(seed))
+}
+
+test "and for one who sends every train away empty" {
+  one_train = List.filled(12, Move.tip(:dump)) + [Move.send_train]
+  expect_receipts_and_report(1, List.filled(6, one_train).flat_map(moves => moves))
+}
+
+test "the report names each rank from its first dollar, and the next one to aim for" {
+  earnings = each(300_000, 380_000, 450_000, 500_000) - each(0, 1)
+  var frame = Frame.new((80, 24))
+  draw_rank(edit frame, 20, earnings)
+  expect_rank(Screen(frame), earnings)
+}
+
+test "a train keeps its own loads, in order, as it rolls to the left" {
+  shift = Shift.from_seed(1)
+  var game = game_of(shift), model = Model(shift)
+  for move in List.filled(4, Move.tip(:dump))
+      + List.filled(8, Move.tip(:train))
+      + [Move.send_train] {
+    expect model.play(move)
+    _ = game.press(key_for(move))
+  }
+
+  for rolled in 1..=72 {
+    game.session.advance(25ms)
+    game.look_after("").expect_wagons(-rolled, model.boarded[0], model)
+  }
+}
