@@ -50,6 +50,51 @@ test "a refusal is explained until the next move" {
   expect screen_after("a3").contains("#1 → pile 3")
 }
 
+fn status_after(typed: Str) -> Text {
+  var game = sample_game()
+  game.look_after(typed).line(22)
+}
+
+test status_after {
+  ""                 => ""
+  "tw"               => "#2 → dump"
+  "wt"               => "#2 → train"
+  "123"              => "#3 → pile 3"
+  "1122a"            => "#2 → train"
+  "1122xx"           => "#3 → dump"
+  "1s"               => "That pile is empty."
+  "222222"           => "That pile is full."
+  "ttttttttt"        => "The train is full."
+  "3ttttttttd"       => "The train is full."
+  "t\r"              => "The train isn't due to leave yet."
+  "wwwwwwwwwww"      => "#11 → dump"
+  "wwwwwwwwwwww"     => "The train is due. Press Enter to send it."
+  "wwwwwwwwwwww1"    => "The trucks have to wait. Press Enter to send the train."
+  "wwwwwwwwwwww\r\r" => ""
+}
+
+// This knows nothing of the rules or the keys, and goes only by what a player can see.
+test "the keys under a pile take the layer that's shown on top of it, and no other" {
+  var game = sample_game()
+  before = game.look_after("12312312323")
+  column = each(0, 20, 40)
+  [to_train, "train", to_dump, "dump"] =
+    before.text(column, 20, 20).words().list() else panic("a pile has two keys")
+  top_row = [15, 16, 17, 18, 19].first_where(row => before.text(column, row, 1) == "#")
+    else panic("the pile has a layer")
+
+  is_for_train = each(true, false)
+  after = game.look_after(if is_for_train { to_train } else { to_dump })
+  expect after.text(9, 7, 8) == if is_for_train { before.text(column, top_row, 8) } else { "▌ ▐" }
+  for row in 15..=19 {
+    for left in [0, 20, 40] {
+      was_taken = (left, row) == (column, top_row)
+      expect after.text(left, row, 20)
+        == if was_taken { "········" } else { before.text(left, row, 20) }
+    }
+  }
+}
+
 test "a train that's due offers a top-up only if one is possible" {
   expect screen_after("1wwwwwwwwwww").contains("Top it up from the piles")
   expect screen_after(each("1ttttttttwww", "twwwwwwwwwww"))
@@ -152,6 +197,10 @@ test "q asks first if there's a shift to lose" {
   expect screen_after("tqtw1" + each("n", "\x1b")) == screen_after("t")
 }
 
+test "q asks first on a receipt too, and in the help" {
+  expect not has_quit_after(each("wwwwwwwwwwww\rq", "t?q"))
+}
+
 test "a terminal that's too small says so, and takes no move until it's larger" {
   var game = sample_game()
   game.session.resize(each((79, 24), (80, 23)))
@@ -223,4 +272,25 @@ test "random keys reach the report, and every screen on the way can be drawn" {
   }
 
   expect game.press("").contains("Where it all went")
+}
+
+const help_screen: Str = embed "golden/help.txt"
+const control_room_screen: Str = embed "golden/control_room.txt"
+const receipt_screen: Str = embed "golden/receipt.txt"
+const report_screen: Str = embed "golden/report.txt"
+
+// The other tests read figures. These pin the labels, the keys and the rules' own numbers.
+test "each screen is as its picture in golden/ shows it" {
+  expect screen_after("?").lines() == help_screen.lines()
+  expect screen_after("wwttt1awwwwww\r").lines() == receipt_screen.lines()
+  expect screen_after("wwttt1awwwwww\r\r2t23t12wt").lines() == control_room_screen.lines()
+  expect screen_after(whole_shift).lines() == report_screen.lines()
+}
+
+test "the help writes each color's meaning in that color" {
+  var game = sample_game()
+  screen = game.look_after("?")
+  expect screen.text(2, 22, 5) == "Green" and screen.color(2, 22, 5) == :green
+  expect screen.text(37, 22, 6) == "yellow" and screen.color(37, 22, 6) == :yellow
+  expect screen.text(55, 22, 3) == "red" and screen.color(55, 22, 3) == :red
 }
