@@ -24,6 +24,13 @@ test "Ctrl-C isn't a success" {
   expect main() == 130
 }
 
+test "Ctrl-C doesn't ask first, even in the middle of a shift" {
+  run_as_written()
+  Stdin.after(1s, "\rt")
+  Stdin.after(2s, "\x03")
+  expect main() == 130 and Stdout.out.contains("#1 → train")
+}
+
 test "the terminal is put back after SIGTERM" {
   run_as_written()  // If the signal were lost, the program would rightly keep running.
   Signals.after(1s, :term)
@@ -39,6 +46,13 @@ test "it says so if there's no terminal" {
 test "--seed chooses the shift" {
   run_as_written()
   Env.arguments = ["--seed", "4821"]
+  Stdin.after(1s, "q")
+  expect main() == 0 and Stdout.out.contains("Shift 4821")
+}
+
+test "without --seed, the shift is a random one" {
+  run_as_written()
+  Random.below.answer_next(4820)
   Stdin.after(1s, "q")
   expect main() == 0 and Stdout.out.contains("Shift 4821")
 }

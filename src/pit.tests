@@ -24,3 +24,71 @@ test "every 24 trucks include rich ore and four loads of waste" (seed: Int) {
     expect round.count(load => load.estimate.iron.low >= 620) >= 4
   }
 }
+
+// The lowest iron and impurity that each face's estimates start at, in whole percents.
+const faces = [(62, 1), (60, 2), (61, 6), (55, 1), (57, 4), (47, 8)]
+
+fn could_be_from(load: Load, face: (Int, Int)) -> Bool {
+  0 <= load.estimate.iron.low - 10 * face.0 <= 30
+    and 0 <= load.estimate.impurity.low - 10 * face.1 <= 10
+}
+
+// Whether each run can be given a face of its own. Rich and good ore overlap, so this has to
+// search.
+fn can_be_from(loads: [Load], unvisited: [(Int, Int)]) -> Bool {
+  loads.is_empty() or unvisited.any(face => {
+    loads[..4].all(load => could_be_from(load, face))
+      and can_be_from(loads[4..], unvisited.filter(other => other != face))
+  })
+}
+
+test "ore comes in runs of four, and every 24 trucks visit all six faces" (seed: Int) {
+  for round in dig_with(seed).chunks(24) { expect can_be_from(round, faces) }
+}
+
+test "waste can come in any run, whenever it came in the round before" {
+  var seen = Set<List<Int>>()
+  for seed in 0..2000 {
+    runs = dig_with(seed).chunks(24).map(round => {
+      (round.find_where(load => load.estimate.iron.low <= 500) else panic("there's waste")) / 4
+    })
+
+    seen.add(runs)
+  }
+
+  expect seen.size == 6 * 6 * 6
+}
+
+fn many_loads() -> List<Load> {
+  List.filled_by(1000, seed => dig_with(seed)).flat_map(loads => loads)
+}
+
+// Each number from 0 to `last` comes up within a quarter of its fair share, and no other comes up.
+fn expect_even(numbers: [Int], last: Int) {
+  var counts = List.filled(last + 1, 0)
+  for number in numbers { counts[number] += 1 }
+  for count in counts {
+    expect 3 * numbers.size < 4 * count * (last + 1) < 5 * numbers.size
+  }
+}
+
+test "the truth is equally likely to be anywhere in a range, its ends included" {
+  loads = many_loads()
+  iron = loads.map(load => (load.estimate.iron, Int(load.truth.iron)))
+  impurity = loads.map(load => (load.estimate.impurity, Int(load.truth.impurity)))
+  for (grades, width) in [
+    (iron, 30),
+    (iron, 40),
+    (iron, 50),
+    (iron, 60),
+    (impurity, 20),
+    (impurity, 30),
+  ] {
+    this_wide = grades.filter(((span, _)) => span.high - span.low == width)
+    expect_even(this_wide.map(((span, truth)) => truth - span.low), width)
+  }
+}
+
+test "a load can weigh anything from 80 to 120 tons" {
+  expect_even(many_loads().map(load => load.tons - 80), 40)
+}

@@ -56,3 +56,7 @@ test "every shift has the same six contracts, and begins with the easiest" (seed
   expect timetable[0] == :bulk
   expect timetable.map(contract => contract.price).sorted() == [80, 100, 100, 120, 140, 140]
 }
+
+test "the seed can put the other five in any order" {
+  expect Set.of(List.filled_by(500, seed => Shift.from_seed(seed).timetable)).size == 30
+}
