@@ -57,7 +57,7 @@ fn expect_results(screen: Screen, model: Model) {
     (number, row) = (model.reported() - age, 2 + age)
     if number >= 1 {
       load = model.dug[number - 1]
-      expect screen.text(58, row, 4) == "#{number}"
+      expect screen.text(58, row, 4) == "#{number}" and screen.style(58, row).bold == (age == 0)
       expect_grades_in_row(screen, 62, row, load, model)
       expect screen.text(73, row, 7) == name_of(model.place_of(load))
     } else {
@@ -89,6 +89,7 @@ fn expect_piles(screen: Screen, model: Model) {
 fn expect_timetable(screen: Screen, model: Model) {
   for later in 1..=5 {
     train = model.trains_gone + later
+    if train < model.timetable.size { expect screen.style(61, 14 + later).dim == (later > 1) }
     expect screen.text(60, 14 + later, 20)
       == if model.timetable.get(train) is some(terms) {
         "{train + 1} ≥{percent(terms.min_iron)} ≤{percent(terms.max_impurity)} ${terms.price}/t"

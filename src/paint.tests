@@ -19,3 +19,9 @@ test "a range is green only if all of it meets the contract, and red only if non
     expect impurity_style(Span { low, high }, :standard) == style
   }
 }
+
+test "ore changes color at 56, 60, 63 and 65% iron, and nowhere else" {
+  changes =
+    List.filled_by(1000, at => at + 1).filter(iron => ore_color(iron) != ore_color(iron - 1))
+  expect changes == [560, 600, 630, 650]
+}

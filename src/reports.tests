@@ -18,7 +18,7 @@ fn expect_receipt(screen: Screen, model: Model) {
 
   settlement = List.filled_by(13, at => screen.line(10 + at)).filter(line => line != "")
   if loads.is_empty() {
-    expect settlement == ["It left empty, and pays nothing."]
+    expect settlement == ["It left empty, and pays nothing."] and screen.color(0, 11, 80) == :red
     return
   }
 

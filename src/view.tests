@@ -73,6 +73,12 @@ test status_after {
   "wwwwwwwwwwww\r\r" => ""
 }
 
+test "a refusal is red, and the call to send the train is yellow" {
+  var game = sample_game()
+  expect game.look_after("a").color(0, 22, 80) == :red
+  expect game.look_after("wwwwwwwwwwww").color(0, 22, 80) == :yellow
+}
+
 // This knows nothing of the rules or the keys, and goes only by what a player can see.
 test "the keys under a pile take the layer that's shown on top of it, and no other" {
   var game = sample_game()
