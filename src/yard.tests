@@ -2,7 +2,11 @@ import ./samples { load, numbers }
 
 fn yard_after(destinations: [Destination]) -> Yard {
   var yard = Yard()
-  for at, destination in destinations { yard.tip(load(at + 1), destination) }
+  for at, destination in destinations {
+    if not yard.has_room(destination) { panic("there's no room for that load") }
+    yard.tip(load(at + 1), destination)
+  }
+
   yard
 }
 
