@@ -44,7 +44,7 @@ pub type Shift {
   // No load is left aboard at the end, where the report wouldn't list it.
   claim if @departures.size == @timetable.size { @yard.train.is_empty() }
 
-  // The loader never charges for a load twice, or for one that's still on a pile.
+  // The bill never passes the fee on all the ore that has reached a train or the dump.
   claim @loader_bill
     <= loader_fee * (tons_in(@yard.train) + tons_in(@yard.dump) + tons_in(@yard.shipped))
 
