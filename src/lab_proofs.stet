@@ -8,17 +8,6 @@ pub proof fn a_forecast_ends_exact(lab: Lab, contract: Contract, loads: [Load]) 
 
   claim if lab.forecast(loads) is some(range) { range.worst() == range.best() }
   claim if lab.pay_range(contract, loads) returns pay { pay.0 == pay.1 }
-
-  sum_same(
-    loads,
-    load => load.tons * lab.reading(load).iron.low,
-    load => load.tons * lab.reading(load).iron.high,
-  )
-  sum_same(
-    loads,
-    load => load.tons * lab.reading(load).impurity.low,
-    load => load.tons * lab.reading(load).impurity.high,
-  )
 }
 
 // The player can't tell these loads apart. They differ at most in a truth that isn't reported yet.
