@@ -89,6 +89,13 @@ pub fn Lab.pay_range(self, contract: Contract, loads: [Load]) -> (Size, Size) {
     contract.rate(range.worst()) <= contract.rate(truth) <= contract.rate(range.best())
   }
 
+  // Without this step, the proof needs a long search.
+  prove if blend(loads) is some(truth) {
+    tons * contract.rate(range.worst())
+      <= tons * contract.rate(truth)
+      <= tons * contract.rate(range.best())
+  }
+
   (tons * contract.rate(range.worst()), tons * contract.rate(range.best()))
 }
 
