@@ -5,13 +5,16 @@ SPEC.md is a short brief. These are the readings that were chosen.
 - **Is there a clock?** No. The game waits for each key, and time is counted in trucks.
 - **How many impurities?** One figure stands for all of them.
 - **Can part of a layer be reclaimed?** No. A load stays whole, as one layer or one wagon.
+- **May a receipt give a result away?** Yes. It shows the train's true blend at once, so a train of
+  one load tells its quality before the lab does. That load has left by then.
 
 ## Rules that must always hold
 1. **Nothing is lost or made up.** Every load that was tipped is in exactly one place: a train, a
-   stockpile or the dump. The tons of ore and of iron add up.
+   stockpile or the dump. The tons of ore and of iron add up. A move shifts no load but its own.
 2. **A stockpile gives back its newest layer first.**
 3. **A load never changes.** Its true quality is fixed when it's dug, wherever it goes.
-4. **The screen never lies.** The truth is within the range shown, for a load and for a train.
+4. **The screen never lies.** The truth is within the range shown, for a load and for a train. Each
+   figure and key stands by the load or the pile that it belongs to.
 5. **The lab is late, but exact.** A load's true quality is hidden until its result is due.
 6. **A train pays for what's really in it,** once, and better ore never pays less.
 7. **I'm never stuck.** There's a move until the shift is over, and a refused one changes nothing.
@@ -25,7 +28,6 @@ SPEC.md is a short brief. These are the readings that were chosen.
 - Ore comes in runs of four trucks from one face of the pit, and every 24 trucks visit all six faces.
 - Every shift has the same six contracts. Bulk is first, and the seed shuffles the rest.
 - A blend's iron is rounded down to a tenth of a percent, and its impurity up.
-- A receipt shows its train's true blend, even if some of those loads have no lab result yet.
 - The iron in each place is totaled only in the final report, since it would give results away.
 - Ore that's left on a pile at the end earns nothing. Earnings can be negative.
 - The ranks begin at $300,000, $380,000, $450,000 and $500,000.

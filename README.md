@@ -24,22 +24,46 @@ enough iron and little enough impurity. If not, it loses $10 a ton, and $2 more 
 misses by, down to nothing. Spare iron earns nothing, so save rich ore for the fussy trains.
 
 ## What's proved
-These hold for any seed and any moves. The proofs don't rule out a panic.
+These hold for any seed and any moves.
 - Every load that was tipped is in exactly one place, unchanged since it was dug, and the tons of ore
-  and of iron add up. A load goes where it's sent.
+  and of iron add up. At the end, what was shipped, stockpiled and dumped comes to what was dug.
+- A load goes where it's sent, and every other load stays where it was, in the same order. Only a
+  tip moves the line of trucks, and a train takes just its own loads away.
 - A stockpile gives back its top layer, and that's always its newest.
+- The loader charges its fee for each ton of the layer that it lifts, and for nothing else.
 - A load's true quality is within the range that the lab gives for it. That range is the truck's
   estimate until the result is due, and exact from then on.
 - A train's true blend, to a tenth of a percent, and its pay are within the ranges that are forecast.
+  Their ends are those of the worst and the best ore that the lab's ranges allow, so they meet once
+  every result is in.
+- Nothing that the lab says of a load or a train, including its advice, depends on a result that
+  isn't due.
 - The loads that are paid for are just those that were shipped, each once. A train earns its full
   price just when its true contents meet its contract, and never more. A better blend never earns
   less a ton.
-- There's always a move until the shift is over, and a refused move changes nothing.
+- Earnings start at nothing, and change only by a train's pay or the loader's charge. The rank is the
+  highest that they reach.
+- A move is refused just when the rules forbid it, for a reason that's true, and then the shift is
+  unchanged. There's always a move until the shift is over, and each one brings the end nearer.
+- Making a move never panics. The notice that it leaves has the load that moved or the reason for the
+  refusal, and each train that leaves opens a receipt.
+
+The proofs stop short of the keys and of all drawing. They use the program's own constants, so they
+don't say that the fee is $3 or the delay four trucks. Nor do they rule out a panic in digging a
+shift, in working out a blend, a forecast or a pay, or in drawing. Sums and indexes there are checked
+as the game runs, and a panic during play undoes just that key.
 
 ## What's only tested
-- The prices, penalties, fees and total earnings, the length of the lab's delay, and which moves are
-  refused. Whole shifts of random moves are compared with a separate model.
-- The keys and the screens: that they show the proved figures, and that no figure or color in the
-  control room gives away a result early. A script plays a whole shift in the built program.
-- The advice on what the rest of a train needs, which is only a guide.
+- The figures: the prices, the penalties, the fee, the lab's delay, the timetable and the room in a
+  train or a pile. Whole shifts of random moves are compared with a separate model. Each rank is
+  tested on both sides of its first dollar.
+- The keys and the screens. Whole shifts are typed in, and the loads, ranges, gauges, sums and their
+  colors are read back from the cells and compared with that model: in the control room after every
+  key, on every receipt, and in the report. One picture of each screen pins its words, and examples
+  cover the status line. A script plays a whole shift in the built program.
+- That the screens ask the lab, and so give no result away early. A receipt and the earnings do
+  reflect a departed train's true blend.
+- That the advice is just enough, if each load is in the middle of its range and the rest weigh 100
+  tons each. It's only a guide.
+- The pit's runs of ore, and that the truth is equally likely to be anywhere in a range.
 - That skill pays. Of three automatic players, the one that uses the stockpiles earns far the most.
