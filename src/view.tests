@@ -130,6 +130,12 @@ test "the advice says when one wagon can't save the train" {
   expect not game.press("t").contains("the rest")
 }
 
+test "the advice doesn't write off a train that the next truck saves" {
+  var game = game_of(Shift.from_seed(668))
+  expect not game.press("ttttttttwwww\r\r".repeat(3) + "ttttttt").contains("can't fix it")
+  expect game.press("twwww\r").contains("On spec")
+}
+
 test "a receipt shows what the train really held, and what that pays" {
   on_spec = screen_after("wwttttwwwwww\r")
   expect on_spec.contains("Iron       62.3            ≥ 62.0")
