@@ -2,7 +2,9 @@
 part lab_proofs
 
 import ./contract { Contract }
-import ./ore { Estimate, Load, Span, blend, contents, impurity_in, iron_in, lies_within, tons_in }
+import ./ore {
+  Estimate, Grade, Load, Span, blend, contents, impurity_in, iron_in, lies_within, tons_in,
+}
 import ./shift { Shift }
 import ./yard { wagons_per_train }
 
@@ -99,9 +101,13 @@ pub fn Lab.pay_range(self, contract: Contract, loads: [Load]) -> (Size, Size) {
   (tons * contract.rate(range.worst()), tons * contract.rate(range.best()))
 }
 
-// The least iron and the most impurity that the rest of a train can average. Either may be outside
-// 0 to 100%.
-pub data Advice { iron: Int, impurity: Int }
+// What the rest of a train needs, to meet one of its contract's two limits.
+pub type Need =
+  | any_ore       // The limit will be met, whatever is added.
+  | grade(Grade)  // A guide to the least iron, or the most impurity, that the rest can average.
+  | past_fixing   // The limit will be missed, whatever is added.
+
+pub data Advice { iron: Need, impurity: Need }
 
 const usual_tons = 100
 
@@ -113,8 +119,13 @@ pub fn Lab.advice(self, contract: Contract, loads: [Load]) -> Advice? {
   iron_short = loads.sum(load => load.tons * (contract.min_iron - @reading(load).middle().iron))
   impurity_to_spare =
     loads.sum(load => load.tons * (contract.max_impurity - @reading(load).middle().impurity))
-  Advice {
-    iron: contract.min_iron + iron_short.ceil_div(to_come),
-    impurity: contract.max_impurity + impurity_to_spare.floor_div(to_come),
-  }
+  iron = contract.min_iron + iron_short.ceil_div(to_come)
+  impurity = contract.max_impurity + impurity_to_spare.floor_div(to_come)
+  Advice { iron: need(iron, is_easy: iron < 0), impurity: need(impurity, is_easy: impurity > 0) }
+}
+
+// `is_easy` says what to make of a figure that's outside 0 to 100%.
+fn need(figure: Int, is_easy: Bool) -> Need {
+  if Grade.of(figure) is some(grade) { return :grade(grade) }
+  if is_easy { :any_ore } else { :past_fixing }
 }

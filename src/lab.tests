@@ -48,13 +48,13 @@ fn advice_for(wagons: Size, iron: Int, impurity: Int) -> Advice? {
 }
 
 test "the advice is what would bring the train to its contract" {
-  expect advice_for(0, 0, 0) == Advice { iron: 620, impurity: 50 }
-  expect advice_for(6, 610, 40) == Advice { iron: 650, impurity: 80 }
-  expect advice_for(7, 630, 70) == Advice { iron: 550, impurity: -90 }
+  expect advice_for(0, 0, 0) == Advice { iron: :grade(620), impurity: :grade(50) }
+  expect advice_for(6, 610, 40) == Advice { iron: :grade(650), impurity: :grade(80) }
+  expect advice_for(7, 630, 70) == Advice { iron: :grade(550), impurity: :past_fixing }
   expect advice_for(8, 620, 50) is none
 }
 
 test "the advice is rounded to the safe side" {
-  expect advice_for(1, 619, 51) == Advice { iron: 621, impurity: 49 }
-  expect advice_for(1, 621, 49) == Advice { iron: 620, impurity: 50 }
+  expect advice_for(1, 619, 51) == Advice { iron: :grade(621), impurity: :grade(49) }
+  expect advice_for(1, 621, 49) == Advice { iron: :grade(620), impurity: :grade(50) }
 }

@@ -1,5 +1,5 @@
-// Two things that the lab's ranges promise, besides holding the truth: they're as narrow as the
-// results allow, and no narrower.
+// What the lab promises, besides ranges that hold the truth: they're as narrow as the results
+// allow, and no narrower, and its advice is never sure of something that may not happen.
 part of lab
 
 // A range of 0 to 100% would hold the truth too.
@@ -8,6 +8,31 @@ pub proof fn a_forecast_ends_exact(lab: Lab, contract: Contract, loads: [Load]) 
 
   claim if lab.forecast(loads) is some(range) { range.worst() == range.best() }
   claim if lab.pay_range(contract, loads) returns pay { pay.0 == pay.1 }
+}
+
+// Where the advice is sure, it's right, whatever the loads aboard turn out to be and whatever goes
+// in any of the empty wagons.
+pub proof fn sure_advice_comes_true(lab: Lab, contract: Contract, loads: [Load], rest: [Load]) {
+  require loads.size + rest.size <= wagons_per_train
+
+  claim if lab.advice(contract, loads) is some(advice) {
+    comes_true(advice.iron, iron_in(loads + rest) >= contract.min_iron * tons_in(loads + rest))
+  }
+
+  claim if lab.advice(contract, loads) is some(advice) {
+    comes_true(
+      advice.impurity,
+      impurity_in(loads + rest) <= contract.max_impurity * tons_in(loads + rest),
+    )
+  }
+}
+
+spec fn comes_true(need: Need, is_met: Bool) -> Bool {
+  match need {
+    :any_ore => is_met
+    :grade(_) => true
+    :past_fixing => not is_met
+  }
 }
 
 // The player can't tell these loads apart. They differ at most in a truth that isn't reported yet.

@@ -1,7 +1,7 @@
 // The train that's being loaded, and how its blend compares with its contract.
 import extra/tui { Frame, Style }
 import ./contract { Contract }
-import ./lab { Lab }
+import ./lab { Lab, Need }
 import ./ore { Grade, Load, Span, contents }
 import ./paint { faint, plain, strong }
 import ./shift { Shift }
@@ -112,17 +112,14 @@ fn gauge_cell(margin: Int) -> Int { margin.floor_div(tenths_per_cell) }
 
 fn draw_advice(edit frame: Frame, row: Int, loads: [Load], lab: Lab, contract: Contract) {
   advice = lab.advice(contract, loads) else return
-  frame.put(advice_column, row, advice_text("≥", advice.iron, is_easy: advice.iron < 0), plain)
-  frame.put(
-    advice_column,
-    row + 1,
-    advice_text("≤", advice.impurity, is_easy: advice.impurity > 0),
-    plain,
-  )
+  frame.put(advice_column, row, advice_text("≥", advice.iron), plain)
+  frame.put(advice_column, row + 1, advice_text("≤", advice.impurity), plain)
 }
 
-// `is_easy` says what to make of a figure that's outside 0 to 100%.
-fn advice_text(sign: Str, needed: Int, is_easy: Bool) -> Text {
-  if Grade.of(needed) is some(grade) { return "the rest needs {sign} {words.grade(grade)}" }
-  if is_easy { "any ore will do" } else { "the rest can't fix it" }
+fn advice_text(sign: Str, need: Need) -> Text {
+  match need {
+    :any_ore => "any ore will do"
+    :grade(grade) => "the rest needs {sign} {words.grade(grade)}"
+    :past_fixing => "the rest can't fix it"
+  }
 }
