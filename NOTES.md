@@ -14,7 +14,8 @@ SPEC.md is a short brief. These are the readings that were chosen.
 2. **A stockpile gives back its newest layer first.**
 3. **A load never changes.** Its true quality is fixed when it's dug, wherever it goes.
 4. **The screen never lies.** The truth is within the range shown, for a load and for a train. Each
-   figure and key stands by the load or the pile that it belongs to.
+   figure and key stands by the load or the pile that it belongs to. The advice says that a train can't
+   be fixed, or that any ore will do, only when that's certain.
 5. **The lab is late, but exact.** A load's true quality is hidden until its result is due.
 6. **A train pays for what's really in it,** once, and better ore never pays less.
 7. **I'm never stuck.** There's a move until the shift is over, and a refused one changes nothing.

@@ -38,6 +38,8 @@ These hold for any seed and any moves.
   every result is in.
 - Nothing that the lab says of a load or a train, including its advice, depends on a result that
   isn't due.
+- When the advice says that the rest can't fix a train's iron or impurity, or that any ore will do,
+  it's right, whatever is then added.
 - The loads that are paid for are just those that were shipped, each once. A train earns its full
   price just when its true contents meet its contract, and never more. A better blend never earns
   less a ton.
@@ -63,7 +65,8 @@ as the game runs, and a panic during play undoes just that key.
   cover the status line. A script plays a whole shift in the built program.
 - That the screens ask the lab, and so give no result away early. A receipt and the earnings do
   reflect a departed train's true blend.
-- That the advice is just enough, if each load is in the middle of its range and the rest weigh 100
-  tons each. It's only a guide.
+- That the grade that's advised is just enough, if each load is in the middle of its range and every
+  empty wagon gets 100 tons. It's only a guide. If no grade would be enough, a fix is called a long
+  shot, unless it's sure to fail.
 - The pit's runs of ore, and that the truth is equally likely to be anywhere in a range.
 - That skill pays. Of three automatic players, the one that uses the stockpiles earns far the most.

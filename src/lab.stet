@@ -3,7 +3,8 @@ part lab_proofs
 
 import ./contract { Contract }
 import ./ore {
-  Estimate, Grade, Load, Span, blend, contents, impurity_in, iron_in, lies_within, tons_in,
+  Contents, Estimate, Grade, Load, Quality, Span, blend, contents, impurity_in, iron_in,
+  lies_within, tons_in,
 }
 import ./shift { Shift }
 import ./yard { wagons_per_train }
@@ -105,27 +106,55 @@ pub fn Lab.pay_range(self, contract: Contract, loads: [Load]) -> (Size, Size) {
 pub type Need =
   | any_ore       // The limit will be met, whatever is added.
   | grade(Grade)  // A guide to the least iron, or the most impurity, that the rest can average.
+  | long_shot     // No grade is likely to be enough, but the limit may still be met.
   | past_fixing   // The limit will be missed, whatever is added.
 
 pub data Advice { iron: Need, impurity: Need }
 
 const usual_tons = 100
+const most_tons = 120
 
-// What the empty wagons need for the train to meet its contract, or none if it's full. This is a
-// guide: it takes the middle of each estimate, and supposes that the loads to come are usual ones.
+// What the empty wagons need for the train to meet its contract, or none if it's full. A grade is a
+// guide: it takes the middle of each range, and supposes that every empty wagon gets a usual load.
+// A sure answer has to hold at the far end of each range, with the heaviest loads to come.
 pub fn Lab.advice(self, contract: Contract, loads: [Load]) -> Advice? {
   if loads.size >= wagons_per_train { return none }
+  worst = @supposing(loads, known => known.worst())
+  likely = @supposing(loads, known => known.middle())
+  best = @supposing(loads, known => known.best())
   to_come = (wagons_per_train - loads.size) * usual_tons
-  iron_short = loads.sum(load => load.tons * (contract.min_iron - @reading(load).middle().iron))
-  impurity_to_spare =
-    loads.sum(load => load.tons * (contract.max_impurity - @reading(load).middle().impurity))
-  iron = contract.min_iron + iron_short.ceil_div(to_come)
-  impurity = contract.max_impurity + impurity_to_spare.floor_div(to_come)
-  Advice { iron: need(iron, is_easy: iron < 0), impurity: need(impurity, is_easy: impurity > 0) }
+  room = (wagons_per_train - loads.size) * most_tons
+  (usual_weight, most_weight) = (likely.tons + to_come, likely.tons + room)
+
+  iron: Need = if worst.iron_kg >= contract.min_iron * most_weight {
+    :any_ore
+  } else if best.iron_kg + 1000 * room < contract.min_iron * most_weight {
+    :past_fixing
+  } else {
+    guide(max((contract.min_iron * usual_weight - likely.iron_kg).ceil_div(to_come), 0))
+  }
+
+  impurity: Need = if worst.impurity_kg + 1000 * room <= contract.max_impurity * most_weight {
+    :any_ore
+  } else if best.impurity_kg > contract.max_impurity * most_weight {
+    :past_fixing
+  } else {
+    guide(min((contract.max_impurity * usual_weight - likely.impurity_kg).floor_div(to_come), 1000))
+  }
+
+  Advice { iron, impurity }
 }
 
-// `is_easy` says what to make of a figure that's outside 0 to 100%.
-fn need(figure: Int, is_easy: Bool) -> Need {
-  if Grade.of(figure) is some(grade) { return :grade(grade) }
-  if is_easy { :any_ore } else { :past_fixing }
+// What these loads would hold, if each had this quality from the range that's shown for it.
+fn Lab.supposing(self, loads: [Load], quality: fn(Estimate) -> Quality) -> Contents {
+  Contents {
+    tons: loads.sum(load => Int(load.tons)),
+    iron_kg: loads.sum(load => load.tons * quality(@reading(load)).iron),
+    impurity_kg: loads.sum(load => load.tons * quality(@reading(load)).impurity),
+  }
+}
+
+// No ore has over 100% iron, or less than no impurity.
+fn guide(needed: Int) -> Need {
+  if Grade.of(needed) is some(grade) { :grade(grade) } else { :long_shot }
 }

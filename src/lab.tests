@@ -58,3 +58,32 @@ test "the advice is rounded to the safe side" {
   expect advice_for(1, 619, 51) == Advice { iron: :grade(621), impurity: :grade(49) }
   expect advice_for(1, 621, 49) == Advice { iron: :grade(620), impurity: :grade(50) }
 }
+
+// Seven loads of 100 tons, and one empty wagon.
+fn advice_with_one_to_go(reported: Size, iron: Int, impurity: Int) -> Advice {
+  loads = List.filled_by(7, at => load(at + 1, iron: iron, impurity: impurity))
+  Lab { reported }.advice(:standard, loads) else panic("a wagon is empty")
+}
+
+test "the advice is sure just when the heaviest load of any ore couldn't prove it wrong" {
+  for (iron, need) in [
+    (554, Need.past_fixing),
+    (555, Need.long_shot),
+    (565, Need.long_shot),
+    (566, Need.grade(998)),
+    (726, Need.grade(0)),
+    (727, Need.any_ore),
+  ] {
+    expect advice_with_one_to_go(7, iron, 40).iron == need
+  }
+
+  for (impurity, need) in [(57, Need.grade(1)), (58, Need.long_shot), (59, Need.past_fixing)] {
+    expect advice_with_one_to_go(7, 620, impurity).impurity == need
+  }
+}
+
+test "the advice isn't sure while a result could still go either way" {
+  expect advice_with_one_to_go(7, 540, 59) == Advice { iron: :past_fixing, impurity: :past_fixing }
+  expect advice_with_one_to_go(0, 540, 59) == Advice { iron: :long_shot, impurity: :long_shot }
+  expect advice_with_one_to_go(0, 727, 40).iron == :grade(0)
+}

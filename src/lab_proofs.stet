@@ -25,12 +25,23 @@ pub proof fn sure_advice_comes_true(lab: Lab, contract: Contract, loads: [Load],
       impurity_in(loads + rest) <= contract.max_impurity * tons_in(loads + rest),
     )
   }
+
+  prove weigh(lab, loads, known => known.worst().iron) <= iron_in(loads)
+  prove iron_in(loads) <= weigh(lab, loads, known => known.best().iron)
+  prove weigh(lab, loads, known => known.best().impurity) <= impurity_in(loads)
+  prove impurity_in(loads) <= weigh(lab, loads, known => known.worst().impurity)
+  prove 0 <= tons_in(rest) <= most_tons * rest.size
+  prove 0 <= iron_in(rest) <= 1000 * tons_in(rest)
+  prove 0 <= impurity_in(rest) <= 1000 * tons_in(rest)
+  prove tons_in(loads + rest) == tons_in(loads) + tons_in(rest)
+  prove iron_in(loads + rest) == iron_in(loads) + iron_in(rest)
+  prove impurity_in(loads + rest) == impurity_in(loads) + impurity_in(rest)
 }
 
 spec fn comes_true(need: Need, is_met: Bool) -> Bool {
   match need {
     :any_ore => is_met
-    :grade(_) => true
+    :grade(_) | :long_shot => true
     :past_fixing => not is_met
   }
 }
@@ -62,16 +73,8 @@ pub proof fn no_result_leaks_early(lab: Lab, contract: Contract, loads: [Load], 
   sums_agree(loads, twins, load => load.tons * lab.reading(load).iron.high)
   sums_agree(loads, twins, load => load.tons * lab.reading(load).impurity.low)
   sums_agree(loads, twins, load => load.tons * lab.reading(load).impurity.high)
-  sums_agree(
-    loads,
-    twins,
-    load => load.tons * (contract.min_iron - lab.reading(load).middle().iron),
-  )
-  sums_agree(
-    loads,
-    twins,
-    load => load.tons * (contract.max_impurity - lab.reading(load).middle().impurity),
-  )
+  sums_agree(loads, twins, load => load.tons * lab.reading(load).middle().iron)
+  sums_agree(loads, twins, load => load.tons * lab.reading(load).middle().impurity)
 }
 
 proof fn sums_agree(loads: [Load], twins: [Load], amount: fn(Load) -> Int) {

@@ -120,6 +120,7 @@ fn advice_text(sign: Str, need: Need) -> Text {
   match need {
     :any_ore => "any ore will do"
     :grade(grade) => "the rest needs {sign} {words.grade(grade)}"
+    :long_shot => "a fix is a long shot"
     :past_fixing => "the rest can't fix it"
   }
 }

@@ -86,36 +86,49 @@ fn expect_gauge(screen: Screen, row: Int, least: Int, most: Int) {
   }
 }
 
-// If each load is in the middle of its range, and each empty wagon gets 100 tons, the figure that's
-// advised has to be just enough.
 fn expect_advice(screen: Screen, model: Model, loads: [Load]) {
   if loads.size == 8 {
     expect screen.text(55, 11, 25) == "" and screen.text(55, 12, 25) == ""
     return
   }
 
-  (terms, to_come) = (model.terms(), 100 * (8 - loads.size))
-  tons = weigh(loads).tons + to_come
-  iron = loads.sum(load => load.tons * middle(known(model, load).iron))
-  impurity = loads.sum(load => load.tons * middle(known(model, load).impurity))
-  expect screen.text(55, 11, 25)
-    == advice("≥", step: 1, grade => iron + to_come * grade >= terms.min_iron * tons)
-  expect screen.text(55, 12, 25)
-    == advice("≤", step: -1, grade => impurity + to_come * grade <= terms.max_impurity * tons)
+  terms = model.terms()
+  iron = loads.map(load => (Int(load.tons), known(model, load).iron))
+  impurity = loads.map(load => (Int(load.tons), known(model, load).impurity))
+  expect screen.text(55, 11, 25) == advice("≥", iron, terms.min_iron, step: 1)
+  expect screen.text(55, 12, 25) == advice("≤", impurity, terms.max_impurity, step: -1)
 }
 
-fn middle(range: Range) -> Int { (range.low + range.high) / 2 }
+// Each wagon is a weight and a range, and `step` is 1 if a higher grade is better.
+fn advice(sign: Str, wagons: [(Int, Range)], limit: Int, step: Int) -> Text {
+  empty = 8 - wagons.size
+  margins = wagons.map(((tons, range)) => {
+    [range.low, range.high].map(grade => tons * (grade - limit) * step).sorted()
+  })
 
-// Tries every grade, from the worst to the best.
-fn advice(sign: Str, step: Int, will_do: fn(Int) -> Bool) -> Text {
-  worst = if step > 0 { 0 } else { 1000 }
-  if will_do(worst - step) { return "any ore will do" }
-  for better_by in 0..=1000 {
-    grade = worst + step * better_by
-    if will_do(grade) { return "the rest needs {sign} {percent(grade)}" }
+  // It's sure only if it would be right at every extreme, including wagons that stay empty.
+  var outcomes = List<Bool>()
+  for end in 0..2 {
+    for (tons, grade) in [(0, 0), (120, 0), (120, 1000)] {
+      outcomes.push(margins.sum(ends => ends[end]) + empty * tons * (grade - limit) * step >= 0)
+    }
   }
 
-  "the rest can't fix it"
+  if not outcomes.has(false) { return "any ore will do" }
+  if not outcomes.has(true) { return "the rest can't fix it" }
+
+  // If each load is in the middle of its range, and each empty wagon gets 100 tons, the figure
+  // that's advised has to be just enough. This tries every grade, from the worst to the best.
+  likely = wagons.sum(((tons, range)) => tons * ((range.low + range.high) / 2 - limit))
+  worst = if step > 0 { 0 } else { 1000 }
+  for better_by in 0..=1000 {
+    grade = worst + step * better_by
+    if (likely + empty * 100 * (grade - limit)) * step >= 0 {
+      return "the rest needs {sign} {percent(grade)}"
+    }
+  }
+
+  "a fix is a long shot"
 }
 
 test "the train shows its wagons, forecast, gauges and advice as the model has them" (

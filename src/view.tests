@@ -132,7 +132,8 @@ test "the advice says when one wagon can't save the train" {
 
 test "the advice doesn't write off a train that the next truck saves" {
   var game = game_of(Shift.from_seed(668))
-  expect not game.press("ttttttttwwww\r\r".repeat(3) + "ttttttt").contains("can't fix it")
+  screen = game.press("ttttttttwwww\r\r".repeat(3) + "ttttttt")
+  expect not screen.contains("can't fix it") and screen.contains("a fix is a long shot")
   expect game.press("twwww\r").contains("On spec")
 }
 
