@@ -17,7 +17,8 @@ really in them.
 | `a` `s` `d` | loads the top layer of pile 1, 2 or 3 into the train, for $3 a ton |
 | `z` `x` `c` | takes that layer to the dump, for the same fee |
 | Enter | sends the train, once it's due |
-| `?`, `q` | shows the rules, quits |
+| `?` | shows the rules, from the control room |
+| `q` | quits |
 
 A train has eight wagons, and is due every 12 trucks. It pays its contract's price if the blend has
 enough iron and little enough impurity. If not, it loses $10 a ton, and $2 more for each 0.1% that it
@@ -43,8 +44,8 @@ These hold for any seed and any moves.
 - The loads that are paid for are just those that were shipped, each once. A train earns its full
   price just when its true contents meet its contract, and never more. A better blend never earns
   less a ton.
-- Earnings start at nothing, and change only by a train's pay or the loader's charge. The rank is the
-  highest that they reach.
+- Earnings start at nothing, and change only by a train's pay or the loader's charge. Any sum
+  earns the highest rank whose threshold it meets.
 - A move is refused just when the rules forbid it, for a reason that's true, and then the shift is
   unchanged. There's always a move until the shift is over, and each one brings the end nearer.
 - Making a move never panics. The notice that it leaves has the load that moved or the reason for the
@@ -52,8 +53,8 @@ These hold for any seed and any moves.
 
 The proofs stop short of the keys and of all drawing. They use the program's own constants, so they
 don't say that the fee is $3 or the delay four trucks. Nor do they rule out a panic in digging a
-shift, in working out a blend, a forecast or a pay, or in drawing. Sums and indexes there are checked
-as the game runs, and a panic during play undoes just that key.
+shift, in working out a blend, a forecast, the advice or a pay, or in drawing. Sums and indexes there
+are checked as the game runs, and a panic during play undoes just that key.
 
 ## What's only tested
 - The figures: the prices, the penalties, the fee, the lab's delay, the timetable and the room in a
