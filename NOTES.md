@@ -7,6 +7,12 @@ SPEC.md is a short brief. These are the readings that were chosen.
 - **Can part of a layer be reclaimed?** No. A load stays whole, as one layer or one wagon.
 - **May a receipt give a result away?** Yes. It shows the train's true blend at once, so a train of
   one load tells its quality before the lab does. That load has left by then.
+- **Should the advice count only the wagons that can still be filled?** It counts every empty one,
+  even with too few trucks and layers left to fill them. Ore of the advised grade can then leave a
+  short train off spec, and a figure is shown when no ore can come. Counting only what can come would
+  cure that, but would suppose that every layer on the piles gets used.
+- **Should `q` ask first on the last receipt?** It doesn't, since the shift is over. A stray `q` there
+  ends the game before the report and the rank are shown.
 
 ## Rules that must always hold
 1. **Nothing is lost or made up.** Every load that was tipped is in exactly one place: a train, a
@@ -33,4 +39,6 @@ SPEC.md is a short brief. These are the readings that were chosen.
 - Ore that's left on a pile at the end earns nothing. Earnings can be negative.
 - The ranks begin at $300,000, $380,000, $450,000 and $500,000.
 - Nothing is saved, so `q` asks first in the middle of a shift. Ctrl-C doesn't.
+- Keys are lowercase, so letters do nothing with Caps Lock on. Alt and a key counts as Esc and then
+  that key, so it makes the move.
 - A terminal that's too small takes no moves until it's made larger.
