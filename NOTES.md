@@ -1,12 +1,6 @@
 # Notes
 
 ## Open questions about the spec
-SPEC.md is a short brief. These are the readings that were chosen.
-- **Is there a clock?** No. The game waits for each key, and time is counted in trucks.
-- **How many impurities?** One figure stands for all of them.
-- **Can part of a layer be reclaimed?** No. A load stays whole, as one layer or one wagon.
-- **May a receipt give a result away?** Yes. It shows the train's true blend at once, so a train of
-  one load tells its quality before the lab does. That load has left by then.
 - **Should the advice count only the wagons that can still be filled?** It counts every empty one,
   even with too few trucks and layers left to fill them. Ore of the advised grade can then leave a
   short train off spec, and a figure is shown when no ore can come. Counting only what can come would
@@ -27,6 +21,11 @@ SPEC.md is a short brief. These are the readings that were chosen.
 7. **I'm never stuck.** There's a move until the shift is over, and a refused one changes nothing.
 
 ## Other rules that a player would notice
+- There's no clock. The game waits for each key, and time is counted in trucks.
+- One figure stands for all impurities.
+- A load stays whole, as one layer or one wagon.
+- A receipt shows its train's true blend at once, so a train of one load tells its quality before the
+  lab does. That load has left by then.
 - When a train is due, the trucks wait and the loader still works. A train can't leave early, but it
   can leave partly filled or empty.
 - A load can't be taken off the train or the dump, or moved from one pile to another.
