@@ -137,6 +137,40 @@ test "the advice doesn't write off a train that the next truck saves" {
   expect game.press("twwww\r").contains("On spec")
 }
 
+// For iron, and then for impurity.
+fn advice_after(seed: Int, typed: Str) -> (Text, Text) {
+  var game = game_of(Shift.from_seed(seed))
+  screen = game.look_after(typed)
+  (screen.text(55, 11, 25), screen.text(55, 12, 25))
+}
+
+test "the advice counts only the wagons that the trucks and the layers can still fill" {
+  expect advice_after(7, "w1wttttt") == ("the rest needs ≥ 52.9", "the rest needs ≤ 4.9")
+  expect advice_after(7, "w1wtttttwww") == ("the rest needs ≥ 48.8", "the rest needs ≤ 4.3")
+  expect advice_after(7, "w1wtttttwwww") == ("the rest needs ≥ 34.6", "the rest needs ≤ 1.3")
+  expect advice_after(2, "wwwwttttwww") == ("a fix is a long shot", "the rest can't fix it")
+}
+
+test "the advice counts a layer, whether it's buried or not" {
+  expect advice_after(7, "w1wtttttwww" + each("1", "2"))
+    == ("the rest needs ≥ 47.6", "the rest needs ≤ 3.9")
+}
+
+test "there's no advice once the last layer is dumped, but there's still a forecast" {
+  var game = game_of(Shift.from_seed(7))
+  screen = game.look_after("w1wtttttwwwwz")
+  expect screen.text(55, 11, 25) == "" and screen.text(55, 12, 25) == ""
+  expect screen.text(19, 11, 11) == "65.8" and screen.text(19, 12, 11) == "7.6"
+  expect screen.text(19, 13, 61) == "$23,088 for 481 t as it stands"
+}
+
+test "a short train that nothing more can reach gets no advice, and is paid for what it has" {
+  expect advice_after(7, "wwttttwwwwww") == ("", "")
+
+  var game = game_of(Shift.from_seed(7))
+  expect game.press("wwttttwwwwww\r").contains("= $30,800")
+}
+
 test "a receipt shows what the train really held, and what that pays" {
   on_spec = screen_after("wwttttwwwwww\r")
   expect on_spec.contains("Iron       62.3            ≥ 62.0")
