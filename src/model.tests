@@ -101,6 +101,17 @@ pub fn Model.is_full(self, place: Place) -> Bool {
   (place is :train and count == 8) or (place is :pile(_) and count == 5)
 }
 
+// The most loads that could still board this train. It works nothing out, but sends the train every
+// truck and every layer until the rules refuse, and counts what got on.
+pub fn Model.loads_to_come(self) -> Int {
+  var trial = copy self, boarded = 0
+  for move in [Move.tip(:train), :reclaim(0, :train), :reclaim(1, :train), :reclaim(2, :train)] {
+    while trial.play(move) { boarded += 1 }
+  }
+
+  boarded
+}
+
 table terms(contract_name: Str) -> Terms {
   "standard" => Terms { title: "Standard", min_iron: 620, max_impurity: 50, price: 100 }
   "premium"  => Terms { title: "Premium", min_iron: 640, max_impurity: 40, price: 140 }

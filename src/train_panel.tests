@@ -87,7 +87,8 @@ fn expect_gauge(screen: Screen, row: Int, least: Int, most: Int) {
 }
 
 fn expect_advice(screen: Screen, model: Model, loads: [Load]) {
-  if loads.size == 8 {
+  to_come = model.loads_to_come()
+  if to_come == 0 {
     expect screen.text(55, 11, 25) == "" and screen.text(55, 12, 25) == ""
     return
   }
@@ -95,13 +96,12 @@ fn expect_advice(screen: Screen, model: Model, loads: [Load]) {
   terms = model.terms()
   iron = loads.map(load => (Int(load.tons), known(model, load).iron))
   impurity = loads.map(load => (Int(load.tons), known(model, load).impurity))
-  expect screen.text(55, 11, 25) == advice("≥", iron, terms.min_iron, step: 1)
-  expect screen.text(55, 12, 25) == advice("≤", impurity, terms.max_impurity, step: -1)
+  expect screen.text(55, 11, 25) == advice("≥", iron, to_come, terms.min_iron, step: 1)
+  expect screen.text(55, 12, 25) == advice("≤", impurity, to_come, terms.max_impurity, step: -1)
 }
 
 // Each wagon is a weight and a range, and `step` is 1 if a higher grade is better.
-fn advice(sign: Str, wagons: [(Int, Range)], limit: Int, step: Int) -> Text {
-  empty = 8 - wagons.size
+fn advice(sign: Str, wagons: [(Int, Range)], to_come: Int, limit: Int, step: Int) -> Text {
   margins = wagons.map(((tons, range)) => {
     [range.low, range.high].map(grade => tons * (grade - limit) * step).sorted()
   })
@@ -110,20 +110,20 @@ fn advice(sign: Str, wagons: [(Int, Range)], limit: Int, step: Int) -> Text {
   var outcomes = List<Bool>()
   for end in 0..2 {
     for (tons, grade) in [(0, 0), (120, 0), (120, 1000)] {
-      outcomes.push(margins.sum(ends => ends[end]) + empty * tons * (grade - limit) * step >= 0)
+      outcomes.push(margins.sum(ends => ends[end]) + to_come * tons * (grade - limit) * step >= 0)
     }
   }
 
   if not outcomes.has(false) { return "any ore will do" }
   if not outcomes.has(true) { return "the rest can't fix it" }
 
-  // If each load is in the middle of its range, and each empty wagon gets 100 tons, the figure
+  // If each load is in the middle of its range, and each one to come has 100 tons, the figure
   // that's advised has to be just enough. This tries every grade, from the worst to the best.
   likely = wagons.sum(((tons, range)) => tons * ((range.low + range.high) / 2 - limit))
   worst = if step > 0 { 0 } else { 1000 }
   for better_by in 0..=1000 {
     grade = worst + step * better_by
-    if (likely + empty * 100 * (grade - limit)) * step >= 0 {
+    if (likely + to_come * 100 * (grade - limit)) * step >= 0 {
       return "the rest needs {sign} {percent(grade)}"
     }
   }
@@ -148,5 +148,6 @@ test "and so does a train of nearly pure iron, or of none" {
   (iron, impurity) = each((960, 0), (0, 960))
   dug = List.filled_by(72, at => samples.load(at + 1, iron: iron, impurity: impurity))
   shift = Shift(dug, List.filled(6, Contract.standard))
-  watch_control_room(shift, List.filled(8, Move.tip(:train)), expect_train)
+  moves = List.filled(each(0, 6), Move.tip(:dump)) + List.filled(8, Move.tip(:train))
+  watch_control_room(shift, moves, expect_train)
 }
