@@ -1,10 +1,6 @@
 # Notes
 
 ## Open questions about the spec
-- **Should the advice count only the wagons that can still be filled?** It counts every empty one,
-  even with too few trucks and layers left to fill them. Ore of the advised grade can then leave a
-  short train off spec, and a figure is shown when no ore can come. Counting only what can come would
-  cure that, but would suppose that every layer on the piles gets used.
 - **Should `q` ask first on the last receipt?** It doesn't, since the shift is over. A stray `q` there
   ends the game before the report and the rank are shown.
 
@@ -15,8 +11,10 @@
 3. **A load never changes.** Its true quality is fixed when it's dug, wherever it goes.
 4. **The screen never lies.** The truth is within the range shown, for a load and for a train. Each
    figure and key stands by the load or the pile that it belongs to. The advice says that a train can't
-   be fixed, or that any ore will do, only when that's certain.
-5. **The lab is late, but exact.** A load's true quality is hidden until its result is due.
+   be fixed, or that any ore will do, only when that's certain, whatever moves follow. No moves can put
+   more loads on a train than the advice counts.
+5. **The lab is late, but exact.** A load's true quality is hidden until its result is due, and the
+   advice doesn't give it away.
 6. **A train pays for what's really in it,** once, and better ore never pays less.
 7. **I'm never stuck.** There's a move until the shift is over, and a refused one changes nothing.
 

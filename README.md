@@ -24,6 +24,12 @@ A train has eight wagons, and is due every 12 trucks. It pays its contract's pri
 enough iron and little enough impurity. If not, it loses $10 a ton, and $2 more for each 0.1% that it
 misses by, down to nothing. Spare iron earns nothing, so save rich ore for the fussy trains.
 
+The advice beside the gauges says what the rest of the train needs. It counts only the wagons that
+can still be filled. That's the lesser of the empty wagons, and the trucks still to be tipped before
+the train is due plus all the layers on the piles, buried or not. If that's none, there's no advice.
+The grade is only a guide: it supposes that every one of those wagons will be filled, though you may
+not want every layer.
+
 ## What's proved
 These hold for any seed and any moves.
 - Every load that was tipped is in exactly one place, unchanged since it was dug, and the tons of ore
@@ -67,7 +73,7 @@ are checked as the game runs, and a panic during play undoes just that key.
 - That the screens ask the lab, and so give no result away early. A receipt and the earnings do
   reflect a departed train's true blend.
 - That the grade that's advised is just enough, if each load is in the middle of its range and every
-  empty wagon gets 100 tons. It's only a guide. If no grade would be enough, a fix is called a long
-  shot, unless it's sure to fail.
+  wagon that can be filled gets 100 tons. If no grade would be enough, a fix is called a long shot,
+  unless it's sure to fail.
 - The pit's runs of ore, and that the truth is equally likely to be anywhere in a range.
 - That skill pays. Of three automatic players, the one that uses the stockpiles earns far the most.

@@ -7,7 +7,7 @@ import ./ore {
   lies_within, tons_in,
 }
 import ./shift { Shift }
-import ./yard { wagons_per_train }
+import ./yard { Wagons }
 
 // A load's result arrives once this many more trucks have tipped.
 pub const delay = 4
@@ -114,16 +114,17 @@ pub data Advice { iron: Need, impurity: Need }
 const usual_tons = 100
 const most_tons = 120
 
-// What the empty wagons need for the train to meet its contract, or none if it's full. A grade is a
-// guide: it takes the middle of each range, and supposes that every empty wagon gets a usual load.
-// A sure answer has to hold at the far end of each range, with the heaviest loads to come.
-pub fn Lab.advice(self, contract: Contract, loads: [Load]) -> Advice? {
-  if loads.size >= wagons_per_train { return none }
+// What the wagons that can still be filled need for the train to meet its contract, or none if
+// there are none. A grade is a guide: it takes the middle of each range, and supposes that each of
+// them gets a usual load. A sure answer has to hold at the far end of each range, with the heaviest
+// loads to come.
+pub fn Lab.advice(self, contract: Contract, loads: [Load], fillable: Wagons) -> Advice? {
+  if fillable == 0 { return none }
   worst = @supposing(loads, known => known.worst())
   likely = @supposing(loads, known => known.middle())
   best = @supposing(loads, known => known.best())
-  to_come = (wagons_per_train - loads.size) * usual_tons
-  room = (wagons_per_train - loads.size) * most_tons
+  to_come = fillable * usual_tons
+  room = fillable * most_tons
   (usual_weight, most_weight) = (likely.tons + to_come, likely.tons + room)
 
   iron: Need = if worst.iron_kg >= contract.min_iron * most_weight {

@@ -44,7 +44,7 @@ test "an empty train has no forecast" {
 
 fn advice_for(wagons: Size, iron: Int, impurity: Int) -> Advice? {
   loads = List.filled_by(wagons, at => load(at + 1, iron: iron, impurity: impurity))
-  Lab { reported: wagons }.advice(:standard, loads)
+  Lab { reported: wagons }.advice(:standard, loads, fillable: 8 - wagons)
 }
 
 test "the advice is what would bring the train to its contract" {
@@ -59,10 +59,10 @@ test "the advice is rounded to the safe side" {
   expect advice_for(1, 621, 49) == Advice { iron: :grade(620), impurity: :grade(50) }
 }
 
-// Seven loads of 100 tons, and one empty wagon.
+// Seven loads of 100 tons, and one wagon to fill.
 fn advice_with_one_to_go(reported: Size, iron: Int, impurity: Int) -> Advice {
   loads = List.filled_by(7, at => load(at + 1, iron: iron, impurity: impurity))
-  Lab { reported }.advice(:standard, loads) else panic("a wagon is empty")
+  Lab { reported }.advice(:standard, loads, fillable: 1) else panic("a wagon can be filled")
 }
 
 test "the advice is sure just when the heaviest load of any ore couldn't prove it wrong" {

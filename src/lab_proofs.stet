@@ -11,15 +11,21 @@ pub proof fn a_forecast_ends_exact(lab: Lab, contract: Contract, loads: [Load]) 
 }
 
 // Where the advice is sure, it's right, whatever the loads aboard turn out to be and whatever goes
-// in any of the empty wagons.
-pub proof fn sure_advice_comes_true(lab: Lab, contract: Contract, loads: [Load], rest: [Load]) {
-  require loads.size + rest.size <= wagons_per_train
+// in any of the wagons that it counts.
+pub proof fn sure_advice_comes_true(
+  lab: Lab,
+  contract: Contract,
+  loads: [Load],
+  fillable: Wagons,
+  rest: [Load],
+) {
+  require rest.size <= fillable
 
-  claim if lab.advice(contract, loads) is some(advice) {
+  claim if lab.advice(contract, loads, fillable) is some(advice) {
     comes_true(advice.iron, iron_in(loads + rest) >= contract.min_iron * tons_in(loads + rest))
   }
 
-  claim if lab.advice(contract, loads) is some(advice) {
+  claim if lab.advice(contract, loads, fillable) is some(advice) {
     comes_true(
       advice.impurity,
       impurity_in(loads + rest) <= contract.max_impurity * tons_in(loads + rest),
@@ -55,7 +61,13 @@ spec fn look_alike(lab: Lab, one: Load, other: Load) -> Bool {
 }
 
 // Nothing that the lab says of a load or a train depends on a result that isn't due.
-pub proof fn no_result_leaks_early(lab: Lab, contract: Contract, loads: [Load], twins: [Load]) {
+pub proof fn no_result_leaks_early(
+  lab: Lab,
+  contract: Contract,
+  loads: [Load],
+  twins: [Load],
+  fillable: Wagons,
+) {
   require loads.size == twins.size
   require every at in 0..loads.size { look_alike(lab, loads[at], twins[at]) }
 
@@ -66,7 +78,10 @@ pub proof fn no_result_leaks_early(lab: Lab, contract: Contract, loads: [Load], 
     pay == same
   }
 
-  claim lab.advice(contract, loads) == lab.advice(contract, twins)
+  claim if lab.advice(contract, loads, fillable) returns advice
+      and lab.advice(contract, twins, fillable) returns same {
+    advice == same
+  }
 
   sums_agree(loads, twins, load => Int(load.tons))
   sums_agree(loads, twins, load => load.tons * lab.reading(load).iron.low)

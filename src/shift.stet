@@ -3,7 +3,7 @@ import random
 import ./contract { Contract }
 import ./ore { Load, iron_in, tons_in }
 import ./pit
-import ./yard { Destination, Outlet, Pile, Yard, layers_per_pile, wagons_per_train }
+import ./yard { Destination, Outlet, Pile, Wagons, Yard, layers_per_pile, wagons_per_train }
 
 // A train is due to leave once this many trucks have tipped since the last one left.
 pub const trucks_per_train = 12
@@ -87,6 +87,13 @@ pub fn Shift.contract(self) -> Contract? { @timetable.get(@departures.size) }
 
 pub fn Shift.trucks_until_due(self) -> Size {
   (@departures.size + 1) * trucks_per_train - @yard.received.size
+}
+
+// How many more loads could board the train that's being loaded. A buried layer counts, since the
+// loader works for as long as the player likes.
+pub fn Shift.fillable_wagons(self) -> Wagons {
+  layers = @yard.piles.sum(pile => pile.size)
+  min(wagons_per_train - @yard.train.size, @trucks_until_due() + layers)
 }
 
 // The dollars that the trains have paid, less the loader's bill.

@@ -38,7 +38,7 @@ pub fn draw(edit frame: Frame, row: Int, shift: Shift, lab: Lab, contract: Contr
   }
 
   draw_forecast(edit frame, row + 5, loads, lab, contract)
-  draw_advice(edit frame, row + 5, loads, lab, contract)
+  draw_advice(edit frame, row + 5, shift, lab, contract)
 }
 
 fn wagon_column(wagon: Size) -> Int { engine_width + 1 + wagon * wagon_width }
@@ -110,8 +110,8 @@ fn draw_gauge(edit frame: Frame, row: Int, range: Span, limit: Grade, toward_goo
 // Cell 0 is the first that meets the contract.
 fn gauge_cell(margin: Int) -> Int { margin.floor_div(tenths_per_cell) }
 
-fn draw_advice(edit frame: Frame, row: Int, loads: [Load], lab: Lab, contract: Contract) {
-  advice = lab.advice(contract, loads) else return
+fn draw_advice(edit frame: Frame, row: Int, shift: Shift, lab: Lab, contract: Contract) {
+  advice = lab.advice(contract, shift.yard.train, shift.fillable_wagons()) else return
   frame.put(advice_column, row, advice_text("≥", advice.iron), plain)
   frame.put(advice_column, row + 1, advice_text("≤", advice.impurity), plain)
 }

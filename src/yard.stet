@@ -5,6 +5,7 @@ pub const pile_count = 3
 pub const layers_per_pile = 5
 pub const wagons_per_train = 8
 
+pub type Wagons = Int where 0 <= it <= wagons_per_train
 pub type Pile = Int where 0 <= it < pile_count
 
 // Where a truck can tip its load.
