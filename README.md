@@ -45,8 +45,10 @@ These hold for any seed and any moves.
   every result is in.
 - Nothing that the lab says of a load or a train, including its advice, depends on a result that
   isn't due.
-- When the advice says that the rest can't fix a train's iron or impurity, or that any ore will do,
-  it's right, whatever is then added.
+- The count of wagons that can still be filled is exact. No moves put more loads on the train, and
+  there are moves that put that many on.
+- When the advice for that count says that the rest can't fix a train's iron or impurity, or that any
+  ore will do, it's right, whatever moves are then made.
 - The loads that are paid for are just those that were shipped, each once. A train earns its full
   price just when its true contents meet its contract, and never more. A better blend never earns
   less a ton.
@@ -72,6 +74,7 @@ are checked as the game runs, and a panic during play undoes just that key.
   cover the status line. A script plays a whole shift in the built program.
 - That the screens ask the lab, and so give no result away early. A receipt and the earnings do
   reflect a departed train's true blend.
+- That the screen's advice counts the wagons that can still be filled, and is blank if there are none.
 - That the grade that's advised is just enough, if each load is in the middle of its range and every
   wagon that can be filled gets 100 tons. If no grade would be enough, a fix is called a long shot,
   unless it's sure to fail.

@@ -6,7 +6,7 @@ import ./ore {
   Contents, Estimate, Grade, Load, Quality, Span, blend, contents, impurity_in, iron_in,
   lies_within, tons_in,
 }
-import ./shift { Shift }
+import ./shift { Move, Shift }
 import ./yard { Wagons }
 
 // A load's result arrives once this many more trucks have tipped.

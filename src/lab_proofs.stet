@@ -44,6 +44,26 @@ pub proof fn sure_advice_comes_true(
   prove impurity_in(loads + rest) == impurity_in(loads) + impurity_in(rest)
 }
 
+// So it's right whatever the player then does, up to the moment that the train leaves.
+pub proof fn no_moves_prove_sure_advice_wrong(
+  lab: Lab,
+  contract: Contract,
+  shift: Shift,
+  moves: [Move],
+) {
+  claim if lab.advice(contract, shift.yard.train, shift.fillable_wagons()) returns some(advice)
+      and shift.train_after(moves) returns train {
+    comes_true(advice.iron, iron_in(train) >= contract.min_iron * tons_in(train))
+      and comes_true(advice.impurity, impurity_in(train) <= contract.max_impurity * tons_in(train))
+  }
+
+  if shift.train_after(moves) returns train {
+    rest = train[shift.yard.train.size..]
+    prove train == shift.yard.train + rest
+    sure_advice_comes_true(lab, contract, shift.yard.train, shift.fillable_wagons(), rest)
+  }
+}
+
 spec fn comes_true(need: Need, is_met: Bool) -> Bool {
   match need {
     :any_ore => is_met

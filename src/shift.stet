@@ -3,7 +3,9 @@ import random
 import ./contract { Contract }
 import ./ore { Load, iron_in, tons_in }
 import ./pit
-import ./yard { Destination, Outlet, Pile, Wagons, Yard, layers_per_pile, wagons_per_train }
+import ./yard {
+  Destination, Outlet, Pile, Wagons, Yard, layers_per_pile, pile_count, wagons_per_train,
+}
 
 // A train is due to leave once this many trucks have tipped since the last one left.
 pub const trucks_per_train = 12
@@ -92,6 +94,13 @@ pub fn Shift.trucks_until_due(self) -> Size {
 // How many more loads could board the train that's being loaded. A buried layer counts, since the
 // loader works for as long as the player likes.
 pub fn Shift.fillable_wagons(self) -> Wagons {
+  // It's nothing just when no move can load the train.
+  claim if not @is_over() {
+    (result > 0)
+      == (is_allowed(self, :tip(:train))
+        or any pile in 0..pile_count { is_allowed(self, :reclaim(pile, :train)) })
+  }
+
   layers = @yard.piles.sum(pile => pile.size)
   min(wagons_per_train - @yard.train.size, @trucks_until_due() + layers)
 }
@@ -161,6 +170,29 @@ pub proof fn the_player_is_never_stuck(shift: Shift) {
   claim shift.is_over() or shift.refusal(:tip(:dump)) is none or shift.refusal(:send_train) is none
 }
 
+// The loads that are aboard after these moves, or as the train leaves if one of them sends it. This
+// is for claims, which can't call a method that edits.
+pub fn Shift.train_after(self, moves: [Move]) -> List<Load> {
+  claim never panics
+
+  // No moves put more loads on a train than were counted, or disturb those that were aboard.
+  claim @yard.train.size <= result.size <= @yard.train.size + @fillable_wagons()
+  claim result[..@yard.train.size] == @yard.train
+
+  var later = copy self
+  for move in moves {
+    invariant later.yard.train.size + later.fillable_wagons()
+      <= @yard.train.size + @fillable_wagons()
+    invariant @yard.train.size <= later.yard.train.size
+      and later.yard.train[..@yard.train.size] == @yard.train
+
+    if move is :send_train and later.refusal(move) is none { break }
+    later.play(move) catch _ {}
+  }
+
+  later.yard.train
+}
+
 // No shift has more moves to go than this: two for a truck, one for a layer and one for a train.
 spec fn most_moves_left(shift: Shift) -> Int {
   yard = shift.yard
@@ -192,6 +224,16 @@ pub fn Shift.play(edit self, move: Move) {
 
   // Every move brings the end nearer, so no shift can go on forever.
   claim if succeeds { 0 <= most_moves_left(self) < most_moves_left(old self) }
+
+  // No move lets a train end up with more loads than were counted for it.
+  claim if move is not :send_train {
+    @yard.train.size + @fillable_wagons() <= (old @yard).train.size + (old self).fillable_wagons()
+  }
+
+  // Loading it takes just one off the count, so every wagon that's counted can really be filled.
+  claim if succeeds and move is :tip(:train) | :reclaim(_, :train) {
+    @fillable_wagons() == (old self).fillable_wagons() - 1
+  }
 
   // A tip puts the next truck's load where the player asked, and no other load moves.
   claim if succeeds and move is :tip(destination) {

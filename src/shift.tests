@@ -28,6 +28,15 @@ test "the trucks wait for a train that's due, but the loader doesn't" {
   expect numbers(shift.departures[0].wagons) == [2]
 }
 
+test "a train can take every truck and layer that's counted for it, and none once it has left" {
+  shift = shift_after(tips(1, :train) + tips(2, :pile(0)) + tips(8, :dump))
+  expect shift.fillable_wagons() == 3
+
+  moves = [Move.send_train] + tips(2, :train) + List.filled(3, Move.reclaim(0, :train))
+  expect numbers(shift.train_after(moves)) == [1, 12, 3, 2]
+  expect numbers(shift.train_after(tips(1, :train) + [Move.send_train] + moves)) == [1, 12]
+}
+
 test "the loader charges for each ton, wherever it goes" {
   expect shift_after(tips(2, :pile(0)) + [Move.reclaim(0, :train)]).earnings() == -300
   expect shift_after(tips(2, :pile(0)) + [Move.reclaim(0, :dump)]).earnings() == -300
