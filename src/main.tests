@@ -31,6 +31,27 @@ test "Ctrl-C doesn't ask first, even in the middle of a shift" {
   expect main() == 130 and Stdout.out.contains("#1 → train")
 }
 
+// Leaves the help, and plays a whole shift as far as its sixth receipt.
+fn reach_last_receipt() {
+  run_as_written()
+  Env.arguments = ["--seed", "7"]
+  Stdin.after(1s, "\rttttttttwwww\r".repeat(6))
+}
+
+test "q and then y quits from the last receipt" {
+  reach_last_receipt()
+  Stdin.after(2s, "q")
+  Stdin.after(3s, "y")
+  expect main() == 0 and Stdout.out.contains("Walk off this shift?")
+}
+
+test "Ctrl-C doesn't ask on the last receipt either" {
+  reach_last_receipt()
+  Stdin.after(2s, "\x03")
+  expect main() == 130 and Stdout.out.contains("Train 6 is away")
+  expect not Stdout.out.contains("Walk off")
+}
+
 test "the terminal is put back after SIGTERM" {
   run_as_written()  // If the signal were lost, the program would rightly keep running.
   Signals.after(1s, :term)

@@ -248,6 +248,20 @@ test "q asks first on a receipt too, and in the help" {
   expect not has_quit_after(each("wwwwwwwwwwww\rq", "t?q"))
 }
 
+test "q asks first on the last receipt, and quits at once on the report" {
+  var game = game_of(Shift.from_seed(7))
+  receipt = game.press("ttttttttwwww\r\r".repeat(5) + "ttttttttwwww\r")
+  expect receipt.contains("Train 6 is away")
+  expect game.press("q").contains("Walk off this shift?") and not game.session.has_quit()
+  expect game.press(each("", "q", "\r") + each("n", "\x1b")) == receipt
+
+  report = game.press("\r")
+  expect report.contains("$297,750") and report.contains("Greenhorn")
+  expect not game.session.has_quit()
+  _ = game.press("q")
+  expect game.session.has_quit()
+}
+
 test "a terminal that's too small says so, and takes no move until it's larger" {
   var game = sample_game()
   game.session.resize(each((79, 24), (80, 23)))
