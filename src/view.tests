@@ -18,6 +18,11 @@ fn screen_after(typed: Str) -> Text {
   game.press(typed)
 }
 
+fn random_key(edit rng: random.Rng) -> Text {
+  rng.choice(["t", "w", "1", "2", "3", "a", "s", "d", "z", "x", "c", "?", "\r"])
+    else panic("there are keys")
+}
+
 test "each key sends a load to its own place" {
   var game = sample_game()
   _ = game.press("tw111222333asdzxc")
@@ -262,6 +267,34 @@ test "q asks first on the last receipt, and quits at once on the report" {
   expect game.session.has_quit()
 }
 
+// Tries q on a copy of the game, and returns whether it asked. If it didn't, it has to have quit.
+fn does_q_ask(app: App, size: (Int, Int)) -> Bool {
+  var trial = Game { app, session: ui.Session.new(size) }
+  has_asked = trial.press("q").contains("Walk off this shift?")
+  expect trial.session.has_quit() == not has_asked
+  has_asked
+}
+
+// This goes by what the player has seen, and tries q after every key, in a small terminal too.
+test "q asks from the first truck until the report is shown, and at no other time" {
+  var rng = random.new(each(0..3))
+  var game = game_of(Shift.from_seed(rng.below(1000)))
+  var has_tipped = false, has_seen_report = false
+  while not has_seen_report {
+    screen = game.press(random_key(edit rng))
+    has_tipped = has_tipped or screen.contains("#1 → ")
+    has_seen_report = screen.contains("Where it all went")
+    for size in [(80, 24), (60, 20)] {
+      expect does_q_ask(game.app, size) == (has_tipped and not has_seen_report)
+    }
+  }
+
+  _ = game.press("r")
+  expect not does_q_ask(game.app, (80, 24))
+  _ = game.press("t")
+  expect does_q_ask(game.app, (80, 24))
+}
+
 test "a terminal that's too small says so, and takes no move until it's larger" {
   var game = sample_game()
   game.session.resize(each((79, 24), (80, 23)))
@@ -325,12 +358,7 @@ test "no figure or color gives away a result that isn't due" (
 test "random keys reach the report, and every screen on the way can be drawn" {
   var rng = random.new(each(0..5))
   var game = game_of(Shift.from_seed(rng.below(1000)))
-  while game.app.screen is not :report {
-    _ = game.press(
-      rng.choice(["t", "w", "1", "2", "3", "a", "s", "d", "z", "x", "c", "?", "\r"])
-        else panic("there are keys")
-    )
-  }
+  while game.app.screen is not :report { _ = game.press(random_key(edit rng)) }
 
   expect game.press("").contains("Where it all went")
 }
