@@ -1,8 +1,7 @@
 # Notes
 
 ## Open questions about the spec
-- **Should `q` ask first on the last receipt?** It doesn't, since the shift is over. A stray `q` there
-  ends the game before the report and the rank are shown.
+None.
 
 ## Rules that must always hold
 1. **Nothing is lost or made up.** Every load that was tipped is in exactly one place: a train, a
@@ -17,6 +16,8 @@
    advice doesn't give it away.
 6. **A train pays for what's really in it,** once, and better ore never pays less.
 7. **I'm never stuck.** There's a move until the shift is over, and a refused one changes nothing.
+8. **A stray `q` loses nothing.** From the first truck until the report is shown, it never ends the
+   game without asking.
 
 ## Other rules that a player would notice
 - There's no clock. The game waits for each key, and time is counted in trucks.
@@ -35,7 +36,7 @@
 - The iron in each place is totaled only in the final report, since it would give results away.
 - Ore that's left on a pile at the end earns nothing. Earnings can be negative.
 - The ranks begin at $300,000, $380,000, $450,000 and $500,000.
-- Nothing is saved, so `q` asks first in the middle of a shift. Ctrl-C doesn't.
+- Nothing is saved. `q` quits at once before the first truck and on the report. Ctrl-C never asks.
 - Keys are lowercase, so letters do nothing with Caps Lock on. Alt and a key counts as Esc and then
   that key, so it makes the move.
 - A terminal that's too small takes no moves until it's made larger.

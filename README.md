@@ -18,7 +18,7 @@ really in them.
 | `z` `x` `c` | takes that layer to the dump, for the same fee |
 | Enter | sends the train, once it's due |
 | `?` | shows the rules, from the control room |
-| `q` | quits |
+| `q` | quits, but asks first from the first truck until the report is shown |
 
 A train has eight wagons, and is due every 12 trucks. It pays its contract's price if the blend has
 enough iron and little enough impurity. If not, it loses $10 a ton, and $2 more for each 0.1% that it
@@ -72,6 +72,7 @@ are checked as the game runs, and a panic during play undoes just that key.
   colors are read back from the cells and compared with that model: in the control room after every
   key, on every receipt, and in the report. One picture of each screen pins its words, and examples
   cover the status line. A script plays a whole shift in the built program.
+- When `q` asks first. It's tried after every key of whole shifts.
 - That the screens ask the lab, and so give no result away early. A receipt and the earnings do
   reflect a departed train's true blend.
 - That the screen's advice counts the wagons that can still be filled, and is blank if there are none.

@@ -68,6 +68,7 @@ pub fn App.carry_on(edit self) {
   @screen = if @shift.is_over() { :report } else { :control_room }
 }
 
+// For the player, a shift lasts until its report is shown, which is after the last train has left.
 pub fn App.is_mid_shift(self) -> Bool {
-  not @shift.yard.received.is_empty() and not @shift.is_over()
+  not @shift.yard.received.is_empty() and @screen is not :report
 }
