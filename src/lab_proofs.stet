@@ -59,7 +59,6 @@ pub proof fn no_moves_prove_sure_advice_wrong(
 
   if shift.train_after(moves) returns train {
     rest = train[shift.yard.train.size..]
-    prove train == shift.yard.train + rest
     sure_advice_comes_true(lab, contract, shift.yard.train, shift.fillable_wagons(), rest)
   }
 }
