@@ -12,12 +12,18 @@ None.
    figure and key stands by the load or the pile that it belongs to. The advice says that a train can't
    be fixed, or that any ore will do, only when that's certain, whatever moves follow. No moves can put
    more loads on a train than the advice counts.
-5. **The lab is late, but exact.** A load's true quality is hidden until its result is due, and the
-   advice doesn't give it away.
+5. **The lab is late, but exact.** A load's true quality is hidden until its result is due or I've
+   rushed it, and the advice doesn't give it away.
 6. **A train pays for what's really in it,** once, and better ore never pays less.
 7. **I'm never stuck.** There's a move until the shift is over, and a refused one changes nothing.
-8. **A stray `q` loses nothing.** From the first truck until the report is shown, it never ends the
-   game without asking.
+8. **A stray `q` loses nothing.** From the first truck or rush until the report is shown, it never
+   ends the game without asking.
+9. **A rush tells the truth about the one load that I paid for,** and nothing about any other. It moves
+   and changes no ore, and every other result comes just when it would have.
+10. **I pay $500 for each sample that's rushed,** never twice for one load, and never for more than
+    six in a shift.
+
+All of these hold in mixed ground too.
 
 ## Other rules that a player would notice
 - There's no clock. The game waits for each key, and time is counted in trucks.
@@ -31,12 +37,22 @@ None.
 - A load weighs 80 to 120 tons, and its weight is shown exactly.
 - The truth is equally likely to be anywhere in a truck's range.
 - Ore comes in runs of four trucks from one face of the pit, and every 24 trucks visit all six faces.
+  In mixed ground, every third load is from the edge of the ore instead.
+- A mixed shift has the weights, the contracts and the other 48 loads of its seed's ordinary shift.
+- `m` works on either page of the rules, and is offered only while it works. A rush that's refused or
+  canceled doesn't stop it. `n` and `r` on the report keep the kind of shift.
+- The rush question takes digits, Backspace, Enter, Esc and `q`, and ignores every other key, even `?`.
+  Enter alone after the last truck is refused, since there's no such load.
+- A rush is refused for one reason. A load that has its result is refused for that, wherever it is.
+- The lab's list is in the order that results came. A rushed load isn't listed again at its usual turn.
+- The report has the lab's bill even if it's $0.
 - Every shift has the same six contracts. Bulk is first, and the seed shuffles the rest.
 - A blend's iron is rounded down to a tenth of a percent, and its impurity up.
 - The iron in each place is totaled only in the final report, since it would give results away.
 - Ore that's left on a pile at the end earns nothing. Earnings can be negative.
 - The ranks begin at $300,000, $380,000, $450,000 and $500,000.
-- Nothing is saved. `q` quits at once before the first truck and on the report. Ctrl-C never asks.
+- Nothing is saved. `q` quits at once before the first truck or rush, and on the report. Ctrl-C never
+  asks.
 - Keys are lowercase, so letters do nothing with Caps Lock on. Alt and a key counts as Esc and then
   that key, so it makes the move.
 - A terminal that's too small takes no moves until it's made larger.
