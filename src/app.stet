@@ -1,5 +1,6 @@
 // The state of the interface. This module knows nothing about the screen or the keys.
 import ./ore { Load }
+import ./pit { Ground }
 import ./shift { Move, Refusal, Shift }
 
 // What came of the last key.
@@ -10,13 +11,16 @@ pub type Screen = help | control_room | receipt(rolled: Size) | report
 
 pub data App {
   seed: Int,
+  ground: Ground = :ordinary,
   shift: Shift,
   screen: Screen = :control_room,
   notice: Notice = :nothing,
   is_confirming_quit: Bool = false,
 }
 
-pub fn App.new(seed: Int) -> App { App { seed, shift: Shift.from_seed(seed) } }
+pub fn App.new(seed: Int, ground: Ground) -> App {
+  App { seed, ground, shift: Shift.from_seed(seed, ground) }
+}
 
 // Short enough to tell to a friend.
 pub fn random_seed() -> Int { 1 + Random.below(99_999) }

@@ -1,5 +1,6 @@
 // After every key of a whole shift, each panel has to show just what the model says.
 import ./model { Model, Place, random_moves, weigh }
+import ./pit { Ground }
 import ./screens { Field, Screen, known, money, percent, watch_control_room }
 import ./shift { Move }
 
@@ -112,14 +113,19 @@ fn expect_tally(screen: Screen, model: Model) {
 
 test "the control room shows each load, figure and color where the model has it" (
   seed: Int,
+  ground: Ground,
   favorites: [Move; 6],
 ) {
-  watch_control_room(Shift.from_seed(seed), random_moves(seed, favorites), (screen, model) => {
-    screen.expect_title_bar(model)
-    expect_trucks(screen, model)
-    expect_results(screen, model)
-    expect_piles(screen, model)
-    expect_timetable(screen, model)
-    expect_tally(screen, model)
-  })
+  watch_control_room(
+    Shift.from_seed(seed, ground),
+    random_moves(seed, favorites),
+    (screen, model) => {
+      screen.expect_title_bar(model)
+      expect_trucks(screen, model)
+      expect_results(screen, model)
+      expect_piles(screen, model)
+      expect_timetable(screen, model)
+      expect_tally(screen, model)
+    },
+  )
 }

@@ -1,4 +1,4 @@
-// truckdumps [--seed N]
+// truckdumps [--seed N] [--mixed]
 //
 // Runs the game on the terminal until the player quits.
 import cli
@@ -7,11 +7,13 @@ import screen_io { ScreenIo }
 import terminal
 import extra/term_ui as ui
 import ./app { App, random_seed }
+import ./pit { Ground }
 import ./view
 
 // Where This Truck Dumps, an ore blending game.
 data Options {
-  seed: Int?,  // play the shift with this number, and not a random one
+  seed: Int?,   // play the shift with this number, and not a random one
+  mixed: Bool,  // dig along the edge of the ore, where every third load is a gamble
 }
 
 Options is cli.Cli { seed as "--seed N" }
@@ -37,7 +39,8 @@ fn run_on_screen(edit app: App) -> ui.Ending {
 
 fn main() -> u8 {
   options = cli.read<Options>("truckdumps") catch e { return cli.report(e) }
-  var app = App { ..App(options.seed else random_seed()), screen: :help }
+  ground: Ground = if options.mixed { :mixed } else { :ordinary }
+  var app = App { ..App(options.seed else random_seed(), ground), screen: :help }
   ending = run_on_screen(edit app) catch e {
     return io.report(1, "truckdumps: can't use the terminal: {e}")
   }

@@ -71,6 +71,14 @@ test "--seed chooses the shift" {
   expect main() == 0 and Stdout.out.contains("Shift 4821")
 }
 
+test "--mixed digs that shift in mixed ground" {
+  run_as_written()
+  Env.arguments = ["--seed", "7", "--mixed"]
+  Stdin.after(1s, "\r")
+  Stdin.after(2s, "q")
+  expect main() == 0 and Stdout.out.contains("Mixed shift 7") and Stdout.out.contains("52–70")
+}
+
 test "without --seed, the shift is a random one" {
   run_as_written()
   Random.below.answer_next(4820)

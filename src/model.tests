@@ -2,6 +2,7 @@
 import random
 import ./lab { Lab }
 import ./ore { Load }
+import ./pit { Ground }
 import ./shift { Move, Shift }
 
 pub type Place = line | train | pile(Int) | dump | gone
@@ -177,8 +178,12 @@ pub fn random_moves(seed: Int, favorites: [Move]) -> List<Move> {
   moves
 }
 
-test "a whole shift of random moves agrees with the model" (seed: Int, favorites: [Move; 6]) {
-  var shift = Shift.from_seed(seed), model = Model(shift)
+test "a whole shift of random moves agrees with the model" (
+  seed: Int,
+  ground: Ground,
+  favorites: [Move; 6],
+) {
+  var shift = Shift.from_seed(seed, ground), model = Model(shift)
   expect model.dug.size == 72 and model.timetable.size == 6
   for move in random_moves(seed, favorites) {
     if model.play(move) { shift.play(move) } else { expect shift.play(move) fails _ }

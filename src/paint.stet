@@ -3,6 +3,7 @@ import extra/tui { Color, Frame, Style }
 import ./contract { Contract }
 import ./lab { Lab }
 import ./ore { Grade, Load, Span }
+import ./pit { Ground }
 import ./words
 
 pub const columns = 80
@@ -98,9 +99,10 @@ pub fn key_hints(edit frame: Frame, column: Int, row: Int, hints: [(Str, Str)]) 
   }
 }
 
-pub fn title_bar(edit frame: Frame, seed: Int, earnings: Int) {
+pub fn title_bar(edit frame: Frame, seed: Int, ground: Ground, earnings: Int) {
   style = Style { reverse: true, bold: true }
-  status = "Shift {seed}   Earned {words.dollars(earnings)} "
+  kind = if ground is :mixed { "Mixed shift" } else { "Shift" }
+  status = "{kind} {seed}   Earned {words.dollars(earnings)} "
   frame.put(0, 0, status.pad_start(columns), style)
   frame.put(1, 0, "WHERE THIS TRUCK DUMPS", style)
 }

@@ -2,6 +2,9 @@
 import random { Rng }
 import ./ore { Estimate, Load, Quality, Span }
 
+// A mixed shift is dug along the edge of the ore, where some loads could be almost anything.
+pub type Ground = ordinary | mixed
+
 type Percent = Int where 0 <= it <= 90
 
 // A part of the pit, with the lowest iron and impurity that its estimates can start at.
@@ -18,8 +21,16 @@ table Face | iron: Percent | impurity: Percent {
 // makes a stockpile worth having.
 const trucks_per_face = 4
 
+// In mixed ground, every load whose number is a multiple of this one is from the edge of the ore.
+pub const trucks_per_edge_load = 3
+
+pub const edge_estimate = Estimate {
+  iron: Span { low: 520, high: 700 },
+  impurity: Span { low: 10, high: 90 },
+}
+
 // The shovel visits every face before it returns to one, so no shift is much richer than another.
-pub fn dig(edit rng: Rng, count: Size) -> List<Load> {
+pub fn dig(edit rng: Rng, count: Size, ground: Ground) -> List<Load> {
   claim result.size == count
   claim every at in 0..count { result[at].number == at + 1 }
 
@@ -30,19 +41,32 @@ pub fn dig(edit rng: Rng, count: Size) -> List<Load> {
     loads.push(dig_load(edit rng, faces[visit], at + 1))
   }
 
+  // This draws its numbers last, so that all else is as in the seed's ordinary shift.
+  if ground is :mixed {
+    for edit load in loads {
+      if load.number % trucks_per_edge_load == 0 {
+        load = Load(load.number, load.tons, edge_estimate, draw_truth(edit rng, edge_estimate))
+      }
+    }
+  }
+
   loads
 }
 
-// The truth is equally likely to be anywhere in the estimate, so the estimate gives nothing away.
 fn dig_load(edit rng: Rng, face: Face, number: Size) -> Load {
   iron = percent_span(face.iron + rng.between(0, 3), width: rng.between(3, 6))
   impurity = percent_span(face.impurity + rng.between(0, 1), width: rng.between(2, 3))
-  truth = Quality {
-    iron: rng.between(iron.low, iron.high),
-    impurity: rng.between(impurity.low, impurity.high),
-  }
+  estimate = Estimate { iron, impurity }
+  truth = draw_truth(edit rng, estimate)
+  Load(number, rng.between(80, 120), estimate, truth)
+}
 
-  Load(number, rng.between(80, 120), Estimate { iron, impurity }, truth)
+// The truth is equally likely to be anywhere in the estimate, so the estimate gives nothing away.
+fn draw_truth(edit rng: Rng, estimate: Estimate) -> Quality {
+  Quality {
+    iron: rng.between(estimate.iron.low, estimate.iron.high),
+    impurity: rng.between(estimate.impurity.low, estimate.impurity.high),
+  }
 }
 
 fn percent_span(low: Percent, width: Percent) -> Span {

@@ -1,15 +1,16 @@
-fn dig_with(seed: Int) -> List<Load> {
+fn dig_with(seed: Int, ground: Ground = :ordinary) -> List<Load> {
   var rng = random.new(seed)
-  dig(edit rng, 72)
+  dig(edit rng, 72, ground)
 }
 
 test "a seed always digs the same loads, and another seed digs others" {
-  expect dig_with(7) == dig_with(7)
-  expect dig_with(7) != dig_with(8)
+  ground = each(Ground.all)
+  expect dig_with(7, ground) == dig_with(7, ground)
+  expect dig_with(7, ground) != dig_with(8, ground)
 }
 
-test "an estimate is rough, in whole percents, and holds the truth" (seed: Int) {
-  for load in dig_with(seed) {
+test "an estimate is rough, in whole percents, and holds the truth" (seed: Int, ground: Ground) {
+  for load in dig_with(seed, ground) {
     Estimate { iron, impurity } = load.estimate
     for (span, truth) in [(iron, load.truth.iron), (impurity, load.truth.impurity)] {
       expect span.low <= truth <= span.high
@@ -91,4 +92,42 @@ test "the truth is equally likely to be anywhere in a range, its ends included" 
 
 test "a load can weigh anything from 80 to 120 tons" {
   expect_even(many_loads().map(load => load.tons - 80), 40)
+}
+
+// The ordinary and the mixed load of every third truck, in many shifts.
+fn many_edge_loads() -> List<(Load, Load)> {
+  List
+    .filled_by(3000, seed => {
+      (ordinary, mixed) = (dig_with(seed), dig_with(seed, :mixed))
+      List.filled_by(24, at => (ordinary[3 * at + 2], mixed[3 * at + 2]))
+    })
+    .flat_map(pairs => pairs)
+}
+
+test "at the edge of the ore too, the truth is equally likely to be anywhere in its ranges" {
+  truths = many_edge_loads().map(((_, load)) => load.truth)
+  expect_even(truths.map(truth => truth.iron - 520), 180)
+  expect_even(truths.map(truth => truth.impurity - 10), 80)
+}
+
+fn is_rich(load: Load) -> Bool { load.truth.iron > load.estimate.middle().iron }
+
+test "an edge load's iron says nothing of its impurity, of the next one or of the ordinary load" {
+  pairs = many_edge_loads()
+  combinations = List.filled_by(pairs.size - 1, at => {
+    (ordinary, load) = pairs[at]
+    var bits = 0
+    for clue in [
+      is_rich(load),
+      load.truth.impurity > 50,
+      is_rich(pairs[at + 1].1),
+      is_rich(ordinary),
+    ] {
+      bits = 2 * bits + if clue { 1 } else { 0 }
+    }
+
+    bits
+  })
+
+  expect_even(combinations, 15)
 }

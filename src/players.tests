@@ -2,6 +2,7 @@
 // step up in skill has to earn clearly more.
 import ./lab { Lab }
 import ./ore { Load, Quality, contents }
+import ./pit { Ground }
 import ./rank { Rank }
 import ./shift { Move, Shift }
 import ./yard { Pile }
@@ -11,8 +12,8 @@ pub type Player =
   | picky     // dumps what would spoil the blend, but never uses a stockpile
   | planner   // keeps those loads on sorted stockpiles, and tops each train up from them
 
-pub fn Player.play_shift(self, seed: Int) -> Shift {
-  var shift = Shift.from_seed(seed)
+pub fn Player.play_shift(self, seed: Int, ground: Ground = :ordinary) -> Shift {
+  var shift = Shift.from_seed(seed, ground)
   while not shift.is_over() { shift.play(@choose(shift)) }
   shift
 }
@@ -92,13 +93,18 @@ fn top_up(shift: Shift) -> Move {
   best
 }
 
-fn Player.usual_earnings(self) -> Int {
-  List.filled_by(41, seed => @play_shift(seed).earnings()).sorted()[20]
+fn Player.usual_earnings(self, ground: Ground = :ordinary) -> Int {
+  List.filled_by(41, seed => @play_shift(seed, ground).earnings()).sorted()[20]
 }
 
 test "sorting the trucks pays, and using the stockpiles pays much more" {
   expect Player.picky.usual_earnings() > Player.careless.usual_earnings() + 30_000
   expect Player.planner.usual_earnings() > Player.picky.usual_earnings() + 100_000
+}
+
+test "using the stockpiles pays in mixed ground too" {
+  without_piles = max(Player.careless.usual_earnings(:mixed), Player.picky.usual_earnings(:mixed))
+  expect Player.planner.usual_earnings(:mixed) > without_piles + 100_000
 }
 
 test "the ranks are spread over the ways to play, and the top one can be reached" {

@@ -1,5 +1,6 @@
 // Each receipt of a whole shift, and then the report, has to show just what the model says.
 import ./model { Model, random_moves, weigh }
+import ./pit { Ground }
 import ./players { Player }
 import ./screens { Field, Grades, Screen, exactly, game_of, key_for, money, percent }
 import ./shift { Move }
@@ -88,8 +89,8 @@ fn expect_rank(screen: Screen, earnings: Int) {
   expect screen.line(20) == rank and screen.line(21) == next
 }
 
-fn expect_receipts_and_report(seed: Int, moves: [Move]) {
-  shift = Shift.from_seed(seed)
+fn expect_receipts_and_report(seed: Int, moves: [Move], ground: Ground = :ordinary) {
+  shift = Shift.from_seed(seed, ground)
   var game = game_of(shift), model = Model(shift), typed = ""
   for move in moves {
     typed.add(key_for(move))
@@ -106,8 +107,12 @@ fn expect_receipts_and_report(seed: Int, moves: [Move]) {
   expect_rank(report, model.earnings())
 }
 
-test "each receipt and the report agree with the model" (seed: Int, favorites: [Move; 6]) {
-  expect_receipts_and_report(seed, random_moves(seed, favorites))
+test "each receipt and the report agree with the model" (
+  seed: Int,
+  ground: Ground,
+  favorites: [Move; 6],
+) {
+  expect_receipts_and_report(seed, random_moves(seed, favorites), ground)
 }
 
 test "and so they do for players who meet their contracts" (seed: Int, player: Player) {

@@ -5,6 +5,7 @@ import extra/tui { Color, Frame, Style }
 import ./app { App }
 import ./model { Model, Terms }
 import ./ore { Load }
+import ./pit { Ground }
 import ./shift { Move, Shift }
 import ./view
 
@@ -12,6 +13,11 @@ pub data Game { app: App, session: ui.Session }
 
 pub fn game_of(shift: Shift) -> Game {
   Game { app: App { seed: 7, shift }, session: ui.Session.new((80, 24)) }
+}
+
+// In the control room of shift 7.
+pub fn seventh_shift(ground: Ground = :ordinary) -> Game {
+  Game { app: App(7, ground), session: ui.Session.new((80, 24)) }
 }
 
 pub fn Game.render(edit self) -> Frame {

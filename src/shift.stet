@@ -2,7 +2,7 @@
 import random
 import ./contract { Contract }
 import ./ore { Load, iron_in, tons_in }
-import ./pit
+import ./pit { Ground }
 import ./yard {
   Destination, Outlet, Pile, Wagons, Yard, layers_per_pile, pile_count, wagons_per_train,
 }
@@ -65,13 +65,13 @@ pub fn Shift.new(dug: [Load], timetable: [Contract]) -> Shift {
 }
 
 // The first train is always an easy one, since the stockpiles start empty.
-pub fn Shift.from_seed(seed: Int) -> Shift {
+pub fn Shift.from_seed(seed: Int, ground: Ground = :ordinary) -> Shift {
   claim result.line().size == 72 and result.timetable.size == 6 and result.earnings() == 0
 
   var rng = random.new(seed)
   var timetable: List<Contract> = [:bulk, :standard, :standard, :clean, :premium, :premium]
   rng.shuffle(edit timetable[1..])
-  Shift(pit.dig(edit rng, timetable.size * trucks_per_train), timetable)
+  Shift(pit.dig(edit rng, timetable.size * trucks_per_train, ground), timetable)
 }
 
 // The loads that haven't been tipped, with the next one first.

@@ -69,3 +69,28 @@ test "every shift has the same six contracts, and begins with the easiest" (seed
 test "the seed can put the other five in any order" {
   expect Set.of(List.filled_by(500, seed => Shift.from_seed(seed).timetable)).size == 30
 }
+
+test "a mixed shift differs from its seed's ordinary one only in the ore of every third truck" (
+  seed: Int,
+) {
+  (ordinary, mixed) = (Shift.from_seed(seed), Shift.from_seed(seed, :mixed))
+  expect mixed.timetable == ordinary.timetable and mixed.dug.size == 72
+  for at, truck in mixed.dug {
+    if at % 3 == 2 {
+      expect truck.number == at + 1 and truck.tons == ordinary.dug[at].tons
+      expect (truck.estimate.iron.low, truck.estimate.iron.high) == (520, 700)
+      expect (truck.estimate.impurity.low, truck.estimate.impurity.high) == (10, 90)
+    } else {
+      expect truck == ordinary.dug[at]
+    }
+  }
+}
+
+// Players tell each other their seeds. This sum was taken before there was mixed ground.
+test "an ordinary shift has the loads that its seed has always had" {
+  loads = List.filled_by(200, seed => Shift.from_seed(seed)).flat_map(shift => shift.dug)
+  expect loads.sum(truck => {
+    grades = 3 * truck.truth.iron + 5 * truck.truth.impurity + 7 * truck.estimate.iron.low
+    truck.number * (truck.tons + grades)
+  }) == 3_305_015_834
+}

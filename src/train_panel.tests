@@ -1,6 +1,7 @@
 // After every key of a whole shift, the train has to show just what the model says.
 import extra/tui { Color }
 import ./model { Model, Weight, random_moves, weigh }
+import ./pit { Ground }
 import ./players { Player }
 import ./samples
 import ./screens { Field, Grades, Range, Screen, known, money, percent, watch_control_room }
@@ -133,9 +134,10 @@ fn advice(sign: Str, wagons: [(Int, Range)], to_come: Int, limit: Int, step: Int
 
 test "the train shows its wagons, forecast, gauges and advice as the model has them" (
   seed: Int,
+  ground: Ground,
   favorites: [Move; 6],
 ) {
-  watch_control_room(Shift.from_seed(seed), random_moves(seed, favorites), expect_train)
+  watch_control_room(Shift.from_seed(seed, ground), random_moves(seed, favorites), expect_train)
 }
 
 test "and so does a train that's loaded with care, whose blend is close to its limits" {

@@ -51,7 +51,7 @@ fn draw_centered(edit frame: Frame, app: App) {
 }
 
 fn draw(edit frame: Frame, app: App) {
-  paint.title_bar(edit frame, app.seed, app.shift.earnings())
+  paint.title_bar(edit frame, app.seed, app.ground, app.shift.earnings())
   match app.screen {
     :help => help.draw(edit frame)
     :control_room => control_room.draw(edit frame, app)
@@ -80,8 +80,8 @@ fn handle_events(edit app: App) {
       if ui.is_pressed(:enter) { app.carry_on() }
     }
     :report => {
-      if ui.is_pressed(:char('n')) { app = App(random_seed()) }
-      if ui.is_pressed(:char('r')) { app = App(app.seed) }
+      if ui.is_pressed(:char('n')) { app = App(random_seed(), app.ground) }
+      if ui.is_pressed(:char('r')) { app = App(app.seed, app.ground) }
     }
   }
 }

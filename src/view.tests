@@ -2,9 +2,10 @@
 import random
 import ./contract { Contract }
 import ./ore { Load }
+import ./pit { Ground }
 import ./players { Player }
 import ./samples { load, numbers }
-import ./screens { Game, game_of }
+import ./screens { Game, game_of, seventh_shift }
 import ./shift { Move, Shift }
 
 // Two trains. Load n weighs 80 + n tons, and has 60.1 + n/2 iron and 4.5 impurity.
@@ -231,6 +232,40 @@ test "after the report, r replays the shift and n starts a new one" {
   expect game.app.shift == Shift.from_seed(42)
 }
 
+test "a mixed shift has the ordinary trucks, but for every third" {
+  var mixed = seventh_shift(:mixed), ordinary = seventh_shift()
+  (screen, usual) = (mixed.look_after(""), ordinary.look_after(""))
+  expect [2, 4, 5].map(row => screen.text(32, row, 12)) == ["▗█#3 99t", "52–70", "1–9"]
+  for row in 2..=5 {
+    for column in [8, 20, 44] {
+      expect screen.text(column, row, 12) == usual.text(column, row, 12)
+    }
+  }
+
+  receipt = mixed.look_after("ttwttwttwttw\r")
+  expect receipt.line(12) == "Iron 63.3 ≥ 60.5" and receipt.line(13) == "Impurity 5.3 ≤ 6.5"
+  expect receipt.line(17) == "772 t × $80 = $61,760"
+  expect ordinary.look_after("ttwttwttwttw\r").line(17) == receipt.line(17)
+}
+
+const six_trains = "ttttttttwwww\r\r".repeat(6)
+
+test "every screen of a mixed shift says so in its title" {
+  var game = seventh_shift(:mixed)
+  title = game.look_after(each("", "?", "wwwwwwwwwwww\r", six_trains)).line(0)
+  expect title.starts_with("WHERE THIS TRUCK DUMPS Mixed shift 7 Earned $")
+}
+
+test "after a mixed shift's report, r and n both start a mixed shift" {
+  var game = seventh_shift(:mixed)
+  expect game.press(six_trains + "r").contains("Mixed shift 7 ")
+  expect game.app.shift == Shift.from_seed(7, :mixed)
+
+  Random.below.answer_next(41)
+  expect game.press(six_trains + "n").contains("Mixed shift 42 ")
+  expect game.app.shift == Shift.from_seed(42, :mixed)
+}
+
 test "the help gives the rules, and takes no move" {
   expect screen_after("?").contains("A train has 8 wagons, and is due to leave every 12 trucks.")
   expect screen_after("t?tw1" + each("\r", "\x1b", "?")) == screen_after("t")
@@ -336,10 +371,11 @@ type TruckCount = Int where 0 <= it <= 72
 
 test "no figure or color gives away a result that isn't due" (
   seed: Int,
+  ground: Ground,
   player: Player,
   trucks: TruckCount,
 ) {
-  var game = game_of(Shift.from_seed(seed)), moves = List<Move>()
+  var game = game_of(Shift.from_seed(seed, ground)), moves = List<Move>()
   while game.app.shift.yard.received.size < trucks {
     moves.push(player.choose(game.app.shift))
     game.app.play(moves[moves.size - 1])
