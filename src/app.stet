@@ -6,8 +6,11 @@ import ./shift { Move, Refusal, Shift }
 // What came of the last key.
 pub type Notice = nothing | moved(Load) | refused(Refusal)
 
+// The two pages of the rules.
+pub type Page = basics | gambles
+
 // On a receipt, the train has rolled some columns out of the station.
-pub type Screen = help | control_room | receipt(rolled: Size) | report
+pub type Screen = help(Page) | control_room | receipt(rolled: Size) | report
 
 pub data App {
   seed: Int,
@@ -68,11 +71,15 @@ pub fn App.play(edit self, move: Move) {
   if move is :send_train { @screen = :receipt(0) }
 }
 
+// Digs the same seed in the other kind of ground, unless the shift has begun.
+pub fn App.switch_ground(edit self) {
+  if @shift.has_begun() { return }
+  self = App { ..App(@seed, if @ground is :mixed { :ordinary } else { :mixed }), screen: @screen }
+}
+
 pub fn App.carry_on(edit self) {
   @screen = if @shift.is_over() { :report } else { :control_room }
 }
 
 // For the player, a shift lasts until its report is shown, which is after the last train has left.
-pub fn App.is_mid_shift(self) -> Bool {
-  not @shift.yard.received.is_empty() and @screen is not :report
-}
+pub fn App.is_mid_shift(self) -> Bool { @shift.has_begun() and @screen is not :report }

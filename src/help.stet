@@ -1,12 +1,33 @@
 // The rules, which are shown before the first shift and whenever the player asks.
 import extra/tui { Frame }
+import ./app { App, Page }
 import ./contract { off_spec_penalty, penalty_per_tenth }
 import ./lab
 import ./paint
+import ./pit { edge_estimate }
 import ./shift { loader_fee, trucks_per_train }
+import ./words
 import ./yard { layers_per_pile, wagons_per_train }
 
-pub fn draw(edit frame: Frame) {
+pub fn draw(edit frame: Frame, page: Page, app: App) {
+  match page {
+    :basics => draw_basics(edit frame)
+    :gambles => draw_gambles(edit frame)
+  }
+
+  var hints: List<(Str, Str)> = [
+    ("Enter", "go to the control room"),
+    ("Space", if page is :basics { "more rules" } else { "first page" }),
+  ]
+  if not app.shift.has_begun() {
+    hints.push(("m", if app.ground is :mixed { "ordinary ground" } else { "mixed ground" }))
+  }
+
+  hints.push(("q", "quit"))
+  paint.key_hints(edit frame, 0, paint.rows - 1, hints)
+}
+
+fn draw_basics(edit frame: Frame) {
   rules = """
     You run the control room of an iron mine. Send each truck to the train, a
     stockpile or the waste dump, and earn all you can before the shift ends.
@@ -21,25 +42,40 @@ pub fn draw(edit frame: Frame) {
     A stockpile holds {layers_per_pile} layers and gives back the newest first, for ${loader_fee} a ton.
     Save rich ore for the fussy trains, and leave a wagon free to fix the blend.
     """
-  for at, line in rules.lines() { frame.put(2, 2 + at, line, paint.plain) }
-
-  for at, (names, action) in [
+  draw_text(edit frame, 2, rules)
+  draw_keys(edit frame, 15, [
     ("t", "tip the next truck into the train"),
     ("1 2 3", "tip it onto a stockpile"),
     ("w", "tip it on the waste dump"),
     ("a s d", "load the top layer of pile 1, 2 or 3 into the train"),
     ("z x c", "take that layer to the dump, to reach what's under it"),
     ("Enter", "send the train, once it's due"),
-  ] {
-    frame.put(4, 15 + at, names, paint.key)
-    frame.put(12, 15 + at, action, paint.plain)
-  }
+  ])
 
   frame.put(2, 22, "Green meets this train's contract,", paint.good)
   frame.put(37, 22, "yellow might,", paint.doubtful)
   frame.put(51, 22, "and red doesn't.", paint.bad)
-  paint.key_hints(edit frame, 0, paint.rows - 1, [
-    ("Enter", "go to the control room"),
-    ("q", "quit"),
-  ])
+}
+
+fn draw_gambles(edit frame: Frame) {
+  (iron, impurity) = (words.span(edge_estimate.iron), words.span(edge_estimate.impurity))
+  mixed_ground = """
+    A mixed shift is dug along the edge of the ore. Every third truck shows
+    {iron}% iron and {impurity}% impurity, and is equally likely to be anywhere in
+    those ranges. All else is as in the ordinary shift with the same number.
+    """
+  paint.heading(edit frame, 0, 2, paint.columns, "Mixed ground")
+  draw_text(edit frame, 3, mixed_ground)
+  draw_keys(edit frame, 7, [("m", "switch between ordinary and mixed, before the first truck")])
+}
+
+fn draw_text(edit frame: Frame, row: Int, text: Str) {
+  for at, line in text.lines() { frame.put(2, row + at, line, paint.plain) }
+}
+
+fn draw_keys(edit frame: Frame, row: Int, keys: [(Str, Str)]) {
+  for at, (names, action) in keys {
+    frame.put(4, row + at, names, paint.key)
+    frame.put(12, row + at, action, paint.plain)
+  }
 }

@@ -40,7 +40,7 @@ fn run_on_screen(edit app: App) -> ui.Ending {
 fn main() -> u8 {
   options = cli.read<Options>("truckdumps") catch e { return cli.report(e) }
   ground: Ground = if options.mixed { :mixed } else { :ordinary }
-  var app = App { ..App(options.seed else random_seed(), ground), screen: :help }
+  var app = App { ..App(options.seed else random_seed(), ground), screen: :help(:basics) }
   ending = run_on_screen(edit app) catch e {
     return io.report(1, "truckdumps: can't use the terminal: {e}")
   }

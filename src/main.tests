@@ -79,6 +79,15 @@ test "--mixed digs that shift in mixed ground" {
   expect main() == 0 and Stdout.out.contains("Mixed shift 7") and Stdout.out.contains("52–70")
 }
 
+test "m on the opening screen does the same" {
+  run_as_written()
+  Env.arguments = ["--seed", "7"]
+  Stdin.after(1s, "m\r")
+  Stdin.after(2s, "\x0c")  // Ctrl-L redraws the whole title, and not just the cells that changed.
+  Stdin.after(3s, "q")
+  expect main() == 0 and Stdout.out.contains("Mixed shift 7") and Stdout.out.contains("52–70")
+}
+
 test "without --seed, the shift is a random one" {
   run_as_written()
   Random.below.answer_next(4820)

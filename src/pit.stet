@@ -22,7 +22,7 @@ table Face | iron: Percent | impurity: Percent {
 const trucks_per_face = 4
 
 // In mixed ground, every load whose number is a multiple of this one is from the edge of the ore.
-pub const trucks_per_edge_load = 3
+const trucks_per_edge_load = 3
 
 pub const edge_estimate = Estimate {
   iron: Span { low: 520, high: 700 },

@@ -77,6 +77,8 @@ pub fn Shift.from_seed(seed: Int, ground: Ground = :ordinary) -> Shift {
 // The loads that haven't been tipped, with the next one first.
 pub fn Shift.line(self) -> [Load] { @dug[@yard.received.size..] }
 
+pub fn Shift.has_begun(self) -> Bool { not @yard.received.is_empty() }
+
 pub fn Shift.is_over(self) -> Bool {
   // No shift ends with a truck still waiting, or a load aboard a train that never pays.
   claim if result { @yard.received == @dug and @yard.train.is_empty() }

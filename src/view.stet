@@ -53,7 +53,7 @@ fn draw_centered(edit frame: Frame, app: App) {
 fn draw(edit frame: Frame, app: App) {
   paint.title_bar(edit frame, app.seed, app.ground, app.shift.earnings())
   match app.screen {
-    :help => help.draw(edit frame)
+    :help(page) => help.draw(edit frame, page, app)
     :control_room => control_room.draw(edit frame, app)
     :receipt(rolled) => reports.draw_receipt(edit frame, app.shift, rolled)
     :report => reports.draw_shift_report(edit frame, app.shift)
@@ -62,15 +62,22 @@ fn draw(edit frame: Frame, app: App) {
 
 fn handle_events(edit app: App) {
   match app.screen {
-    :help => if ui.is_pressed(:enter) or ui.is_pressed(:escape) or ui.is_pressed(:char('?')) {
-      app.carry_on()
+    :help(page) => {
+      if ui.is_pressed(:char(' ')) {
+        app.screen = :help(if page is :basics { :gambles } else { :basics })
+      }
+
+      if ui.is_pressed(:char('m')) { app.switch_ground() }
+      if ui.is_pressed(:enter) or ui.is_pressed(:escape) or ui.is_pressed(:char('?')) {
+        app.carry_on()
+      }
     }
     :control_room => {
       for (key, move) in keys.move_keys() {
         if ui.is_pressed(key) { app.play(move) }
       }
 
-      if ui.is_pressed(:char('?')) { app.screen = :help }
+      if ui.is_pressed(:char('?')) { app.screen = :help(:basics) }
     }
     :receipt(rolled) => {
       if rolled < train_panel.train_width and ui.every("roll", roll_time) {

@@ -271,6 +271,34 @@ test "the help gives the rules, and takes no move" {
   expect screen_after("t?tw1" + each("\r", "\x1b", "?")) == screen_after("t")
 }
 
+test "Space turns the help's page, and the second is like the first in taking no move" {
+  expect screen_after("? ").contains("Every third truck shows")
+  expect screen_after(each("?  ", "? ??")) == screen_after("?")
+  expect screen_after("t? tw1" + each("\r", "\x1b", "?")) == screen_after("t")
+}
+
+test "m on either page of the rules switches the ground, and keeps the seed" {
+  var game = seventh_shift(), mixed = seventh_shift(:mixed), ordinary = seventh_shift()
+  to_rules = each("?", "? ", "a\r?")
+  expect game.look_after(to_rules).line(23).contains(" m mixed ground ")
+  expect game.press("m") == mixed.press(to_rules) and game.app.shift == mixed.app.shift
+  expect game.look_after("").line(23).contains(" m ordinary ground ")
+  expect game.press("m") == ordinary.press(to_rules) and game.app.shift == ordinary.app.shift
+}
+
+test "m does nothing in the control room, and isn't offered once the shift has begun" {
+  var game = seventh_shift(each(Ground.all))
+  before = game.press(each("", "t?", "w? ", "1z?"))
+  app = game.app
+  expect not before.contains("  m mixed") and not before.contains("  m ordinary")
+  expect game.press("m") == before and game.app == app
+}
+
+test "m works again in a replayed shift" {
+  var game = seventh_shift()
+  expect game.press(six_trains + "r?m").contains("Mixed shift 7 ")
+}
+
 fn has_quit_after(typed: Str) -> Bool {
   var game = sample_game()
   _ = game.press(typed)
@@ -400,6 +428,7 @@ test "random keys reach the report, and every screen on the way can be drawn" {
 }
 
 const help_screen: Str = embed "golden/help.txt"
+const second_help_screen: Str = embed "golden/second_help.txt"
 const control_room_screen: Str = embed "golden/control_room.txt"
 const receipt_screen: Str = embed "golden/receipt.txt"
 const report_screen: Str = embed "golden/report.txt"
@@ -407,6 +436,7 @@ const report_screen: Str = embed "golden/report.txt"
 // The other tests read figures. These pin the labels, the keys and the rules' own numbers.
 test "each screen is as its picture in golden/ shows it" {
   expect screen_after("?").lines() == help_screen.lines()
+  expect screen_after("? ").lines() == second_help_screen.lines()
   expect screen_after("wwttt1awwwwww\r").lines() == receipt_screen.lines()
   expect screen_after("wwttt1awwwwww\r\r2t23t12wt").lines() == control_room_screen.lines()
   expect screen_after(whole_shift).lines() == report_screen.lines()

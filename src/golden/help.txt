@@ -21,4 +21,4 @@
     Enter   send the train, once it's due
 
   Green meets this train's contract, yellow might, and red doesn't.
-Enter go to the control room  q quit
+Enter go to the control room  Space more rules  m mixed ground  q quit
