@@ -4,7 +4,7 @@ import ./pit { Ground }
 import ./shift { Move, Refusal, Shift }
 
 // What came of the last key.
-pub type Notice = nothing | moved(Load) | refused(Refusal)
+pub type Notice = nothing | moved(Load) | rushed(Load) | refused(Refusal)
 
 // The two pages of the rules.
 pub type Page = basics | gambles
@@ -49,6 +49,7 @@ pub fn App.play(edit self, move: Move) {
       :tip(_) => @notice is :moved(load) and @shift.yard.received.last() == load
       :reclaim(pile, _) => @notice is :moved(load) and (old @shift).yard.piles[pile].last() == load
       :send_train => @notice is :nothing
+      :rush(number) => @notice is :rushed(load) and load.number == number and @shift.dug.has(load)
     }
   }
 
@@ -66,6 +67,7 @@ pub fn App.play(edit self, move: Move) {
     :tip(_) => :moved(before.line()[0])
     :reclaim(pile, _) => :moved(before.yard.piles[pile].last() else panic("the pile had a layer"))
     :send_train => :nothing
+    :rush(number) => :rushed(before.dug[number - 1])
   }
 
   if move is :send_train { @screen = :receipt(0) }

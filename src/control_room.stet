@@ -6,12 +6,11 @@ import ./keys { pile_keys }
 import ./lab { Lab }
 import ./ore { Load, contents }
 import ./paint { faint, plain, strong }
-import ./shift { Shift }
+import ./shift { Shift, rush_fee, trucks_in_view }
 import ./train_panel
 import ./words
 import ./yard { Pile, Yard, layers_per_pile, pile_count }
 
-const trucks_shown = 4
 const results_shown = 4
 
 const trucks_row = 1
@@ -26,7 +25,7 @@ pub fn draw(edit frame: Frame, app: App) {
   contract = app.shift.contract() else panic("the control room closes when the shift is over")
   lab = Lab.of(app.shift)
   draw_trucks(edit frame, app.shift, lab, contract)
-  draw_results(edit frame, app.shift.yard, lab, contract)
+  draw_results(edit frame, app.shift, lab, contract)
   train_panel.draw(edit frame, train_row, app.shift, lab, contract)
   for pile in 0..pile_count { draw_pile(edit frame, pile, app.shift.yard, lab, contract) }
   draw_timetable(edit frame, app.shift)
@@ -49,7 +48,7 @@ fn draw_trucks(edit frame: Frame, shift: Shift, lab: Lab, contract: Contract) {
   if remaining > 0 { frame.put(0, trucks_row + 1, "next ▶", strong) }
   frame.put(0, trucks_row + 3, "iron", faint)
   frame.put(0, trucks_row + 4, "impurity", faint)
-  for place, load in shift.line().first_items(trucks_shown) {
+  for place, load in shift.line().first_items(trucks_in_view) {
     column = 8 + 12 * place
 
     // The trucks that will miss this train are faint.
@@ -62,22 +61,24 @@ fn draw_trucks(edit frame: Frame, shift: Shift, lab: Lab, contract: Contract) {
 }
 
 // The newest result is at the top, with where its load has got to by now.
-fn draw_results(edit frame: Frame, yard: Yard, lab: Lab, contract: Contract) {
+fn draw_results(edit frame: Frame, shift: Shift, lab: Lab, contract: Contract) {
   paint.heading(edit frame, lab_column, trucks_row, paint.columns - lab_column, "Lab results")
-  if lab.reported == 0 {
+  results = lab.results(shift.dug)
+  if results.is_empty() {
     frame.put(lab_column + 1, trucks_row + 1, "None yet.", faint)
   }
 
-  for age, load in yard.received[..lab.reported].last_items(results_shown).reversed() {
+  for age, load in results.last_items(results_shown).reversed() {
     row = trucks_row + 1 + age
     style = if age == 0 { strong } else { faint }
     frame.put(lab_column, row, "#{load.number}", style)
     paint.grades(edit frame, lab_column + 4, row, load, lab, contract)
-    frame.put(lab_column + 15, row, whereabouts(yard, load), style)
+    frame.put(lab_column + 15, row, whereabouts(shift.yard, load), style)
   }
 }
 
 fn whereabouts(yard: Yard, load: Load) -> Text {
+  if load.number > yard.received.size { return "in line" }
   if yard.piles.find_where(layers => layers.has(load)) is some(pile) { return "pile {pile + 1}" }
   if yard.train.has(load) { "train" } else if yard.dump.has(load) { "dump" } else { "shipped" }
 }
@@ -130,6 +131,8 @@ fn draw_status(edit frame: Frame, app: App) {
     frame.put(0, status_row + 1, due_prompt(app.shift.yard), Style { ..paint.doubtful, bold: true })
   } else if app.notice is :moved(load) {
     frame.put(0, status_row + 1, "#{load.number} → {whereabouts(app.shift.yard, load)}", plain)
+  } else if app.notice is :rushed(load) {
+    frame.put(0, status_row + 1, "#{load.number} was rushed, for {words.dollars(rush_fee)}.", plain)
   }
 
   paint.key_hints(edit frame, 0, status_row + 2, [

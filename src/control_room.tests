@@ -45,7 +45,7 @@ fn expect_grades_in_row(screen: Screen, column: Int, row: Int, load: Load, model
 
 fn name_of(place: Place) -> Text {
   match place {
-    :line => "still in line"
+    :line => "in line"
     :train => "train"
     :pile(pile) => "pile {pile + 1}"
     :dump => "dump"
@@ -55,8 +55,8 @@ fn name_of(place: Place) -> Text {
 
 fn expect_results(screen: Screen, model: Model) {
   for age in 0..4 {
-    (number, row) = (model.reported() - age, 2 + age)
-    if number >= 1 {
+    row = 2 + age
+    if model.results.reversed().get(age) is some(number) {
       load = model.dug[number - 1]
       expect screen.text(58, row, 4) == "#{number}" and screen.style(58, row).bold == (age == 0)
       expect_grades_in_row(screen, 62, row, load, model)

@@ -6,14 +6,15 @@ import ./ore {
   Contents, Estimate, Grade, Load, Quality, Span, blend, contents, impurity_in, iron_in,
   lies_within, tons_in,
 }
-import ./shift { Move, Shift }
+import ./shift { Move, Rush, Shift }
 import ./yard { Wagons }
 
 // A load's result arrives once this many more trucks have tipped.
 pub const delay = 4
 
-// Results come back in order, so the lab has reported on the loads numbered 1 to `reported`.
-pub data Lab { reported: Size }
+// The usual results come back in order, so the lab has reported on the loads numbered 1 to
+// `reported`, and on those that were rushed.
+pub data Lab { reported: Size, rushes: List<Rush> = [] }
 
 // The lab catches up when the shift is over.
 pub fn Lab.of(shift: Shift) -> Lab {
@@ -21,11 +22,25 @@ pub fn Lab.of(shift: Shift) -> Lab {
     result.has_result(load) == (shift.is_over() or load.number + delay <= shift.yard.received.size)
   }
 
-  if shift.is_over() { return Lab { reported: shift.dug.size } }
-  Lab { reported: max(shift.yard.received.size - delay, 0) }
+  reported = if shift.is_over() { shift.dug.size } else { max(shift.yard.received.size - delay, 0) }
+  Lab { reported, rushes: shift.rushes }
 }
 
-pub fn Lab.has_result(self, load: Load) -> Bool { load.number <= @reported }
+pub fn Lab.has_result(self, load: Load) -> Bool {
+  load.number <= @reported or @rushes.any(rush => rush.number == load.number)
+}
+
+// Those of these loads that have a result, in the order that their results came.
+pub fn Lab.results(self, loads: [Load]) -> List<Load> {
+  loads.filter(load => @has_result(load)).sorted_by(load => @result_time(load))
+}
+
+// Time is counted in trucks. A usual result comes as its truck tips, so it's ahead of any rushes
+// before the next one.
+fn Lab.result_time(self, load: Load) -> (Int, Int) {
+  at = @rushes.find_where(rush => rush.number == load.number) else return (load.number + delay, 0)
+  (@rushes[at].trucks_tipped, at + 1)
+}
 
 // The range to show for a load, which is a single figure once its result has arrived.
 pub fn Lab.reading(self, load: Load) -> Estimate {

@@ -3,7 +3,8 @@ import random
 import ./lab { Lab }
 import ./ore { Load }
 import ./pit { Ground }
-import ./shift { Move, Shift }
+import ./samples { numbers }
+import ./shift { Move, Refusal, Shift }
 
 pub type Place = line | train | pile(Int) | dump | gone
 
@@ -18,6 +19,9 @@ pub data Model {
   boarded: List<List<Load>>,  // For each train, in the order that they got on.
   trains_gone: Int = 0,
   loader_bill: Int = 0,
+  lab_bill: Int = 0,
+  rushes_left: Int = 6,
+  results: List<Int> = [],  // The loads' numbers, in the order that their results came.
 }
 
 // Takes the loads and the order of the contracts from a shift that hasn't begun.
@@ -44,9 +48,24 @@ pub fn Model.is_over(self) -> Bool { @trains_gone == @timetable.size }
 // The contract of the train that's being loaded.
 pub fn Model.terms(self) -> Terms { @timetable[@trains_gone] }
 
-// The number of the last load that has a lab result.
+// The number of the last load whose usual turn at the lab has come.
 pub fn Model.reported(self) -> Int {
   if @is_over() { @dug.size } else { max(@tipped() - 4, 0) }
+}
+
+pub fn Model.has_result(self, load: Load) -> Bool { @results.has(load.number) }
+
+// Why this load can't be rushed, or none if it can.
+pub fn Model.rush_refusal(self, number: Int) -> Refusal? {
+  if @rushes_left == 0 { return :no_rushes_left }
+  load = @dug.first_where(other => other.number == number) else return :no_such_load
+  if @has_result(load) { return :has_result }
+  match @place_of(load) {
+    :train | :pile(_) => none
+    :line => if @loads_in(:line).first_items(4).has(load) { none } else { :not_in_view }
+    :dump => :dumped
+    :gone => :shipped
+  }
 }
 
 pub fn Model.pay(self, train: Int) -> Int {
@@ -55,7 +74,7 @@ pub fn Model.pay(self, train: Int) -> Int {
 }
 
 pub fn Model.earnings(self) -> Int {
-  List.filled_by(@trains_gone, train => @pay(train)).sum() - @loader_bill
+  List.filled_by(@trains_gone, train => @pay(train)).sum() - @loader_bill - @lab_bill
 }
 
 // Returns false if the move is refused.
@@ -87,8 +106,15 @@ pub fn Model.play(edit self, move: Move) -> Bool {
 
       @trains_gone += 1
     }
+    :rush(number) => {
+      if @rush_refusal(number) is not none { return false }
+      @results.push(number)
+      @lab_bill += 500
+      @rushes_left -= 1
+    }
   }
 
+  for number in 1..=@reported() { @results.push_unique(number) }
   true
 }
 
@@ -165,12 +191,19 @@ fn every_move() -> List<Move> {
 }
 
 // Moves that finish the shift, with refused ones among them. The favorites come up more often, so
-// that some shifts fill their piles and trains.
+// that some shifts fill their piles and trains. Some shifts use up their rushes at once, and some
+// hardly try any.
 pub fn random_moves(seed: Int, favorites: [Move]) -> List<Move> {
   var model = Model(Shift.from_seed(seed)), rng = random.new(seed), moves = List<Move>()
   choices = every_move() + favorites
+  moves_per_rush = [2, 6, 15, 1000][rng.below(4)]
   while not model.is_over() {
-    move = choices[rng.below(choices.size)]
+    move = if rng.below(moves_per_rush) == 0 {
+      Move.rush(max(model.tipped() + rng.between(-6, 6), 0))
+    } else {
+      choices[rng.below(choices.size)]
+    }
+
     _ = model.play(move)
     moves.push(move)
   }
@@ -186,6 +219,7 @@ test "a whole shift of random moves agrees with the model" (
   var shift = Shift.from_seed(seed, ground), model = Model(shift)
   expect model.dug.size == 72 and model.timetable.size == 6
   for move in random_moves(seed, favorites) {
+    if move is :rush(number) { expect shift.refusal(move) == model.rush_refusal(number) }
     if model.play(move) { shift.play(move) } else { expect shift.play(move) fails _ }
 
     expect shift.line() == model.loads_in(:line)
@@ -197,5 +231,7 @@ test "a whole shift of random moves agrees with the model" (
     expect shift.loader_bill == model.loader_bill and shift.earnings() == model.earnings()
     expect shift.is_over() == model.is_over()
     expect Lab.of(shift).reported == model.reported()
+    expect shift.lab_bill() == model.lab_bill and shift.rushes_left() == model.rushes_left
+    expect numbers(Lab.of(shift).results(shift.dug)) == model.results
   }
 }

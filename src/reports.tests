@@ -94,6 +94,11 @@ fn expect_receipts_and_report(seed: Int, moves: [Move], ground: Ground = :ordina
   var game = game_of(shift), model = Model(shift), typed = ""
   for move in moves {
     typed.add(key_for(move))
+    if move is :rush(_) {
+      _ = game.press(replace(edit typed, ""))
+      game.app.play(move)
+    }
+
     if model.play(move) and move is :send_train {
       expect_receipt(game.look_after(typed), model)
       typed = "\r"

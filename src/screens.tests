@@ -45,6 +45,7 @@ pub fn key_for(move: Move) -> Str {
     :reclaim(pile, :train) => ["a", "s", "d"][pile]
     :reclaim(pile, :dump) => ["z", "x", "c"][pile]
     :send_train => "\r"
+    :rush(_) => ""  // It has no key yet, so a test makes it through the App.
   }
 }
 
@@ -116,7 +117,7 @@ pub data Grades { iron: Range, impurity: Range }
 
 // All that the player may be told of a load's quality by now.
 pub fn known(model: Model, load: Load) -> Grades {
-  if load.number <= model.reported() {
+  if model.has_result(load) {
     return Grades { iron: exactly(load.truth.iron), impurity: exactly(load.truth.impurity) }
   }
 
@@ -181,6 +182,7 @@ pub fn watch_control_room(shift: Shift, moves: [Move], check: fn(Screen, Model))
   check(game.look_after(""), model)
   for move in moves {
     has_receipt = model.play(move) and move is :send_train
+    if move is :rush(_) { game.app.play(move) }
     screen = game.look_after(if has_receipt { "\r\r" } else { key_for(move) })
     if not model.is_over() { check(screen, model) }
   }

@@ -1,6 +1,7 @@
 // One game: a line of trucks, a timetable of trains, and the moves that the player may make.
 import random
 import ./contract { Contract }
+import ./lab { Lab }
 import ./ore { Load, iron_in, tons_in }
 import ./pit { Ground }
 import ./yard {
@@ -16,9 +17,31 @@ const max_trains = 6
 // The dollars that the loader charges for each ton that it takes off a stockpile.
 pub const loader_fee = 3
 
-pub type Move = tip(Destination) | reclaim(Pile, Outlet) | send_train
+// The player can see this many trucks at the head of the line.
+pub const trucks_in_view = 4
 
-pub type Refusal = shift_over | train_due | train_not_due | train_full | pile_full | pile_empty
+// The dollars that the lab charges to rush a sample, and how many it will rush.
+pub const rush_fee = 500
+pub const rushes_per_shift = 6
+
+pub type Move = tip(Destination) | reclaim(Pile, Outlet) | send_train | rush(number: Size)
+
+pub type Refusal =
+  | shift_over
+  | train_due
+  | train_not_due
+  | train_full
+  | pile_full
+  | pile_empty
+  | no_rushes_left
+  | no_such_load
+  | has_result
+  | dumped
+  | shipped
+  | not_in_view
+
+// The lab rushed the load with this number, when this many trucks had tipped.
+pub data Rush { number: Size, trucks_tipped: Size }
 
 // A train that has left.
 pub data Departure { contract: Contract, wagons: List<Load> }
@@ -31,6 +54,7 @@ pub type Shift {
   pub readonly yard: Yard = Yard.new(),
   pub readonly departures: List<Departure> = [],
   pub readonly loader_bill: Size = 0,
+  pub readonly rushes: List<Rush> = [],
 }
   claim @timetable.size <= max_trains
   claim is_numbered(@dug) and @dug.size == @timetable.size * trucks_per_train
@@ -49,6 +73,8 @@ pub type Shift {
   // The bill never passes the fee on all the ore that has reached a train or the dump.
   claim @loader_bill
     <= loader_fee * (tons_in(@yard.train) + tons_in(@yard.dump) + tons_in(@yard.shipped))
+
+  claim @rushes.size <= rushes_per_shift
 
 spec fn is_numbered(loads: [Load]) -> Bool {
   every at, load in loads { load.number == at + 1 }
@@ -77,7 +103,7 @@ pub fn Shift.from_seed(seed: Int, ground: Ground = :ordinary) -> Shift {
 // The loads that haven't been tipped, with the next one first.
 pub fn Shift.line(self) -> [Load] { @dug[@yard.received.size..] }
 
-pub fn Shift.has_begun(self) -> Bool { not @yard.received.is_empty() }
+pub fn Shift.has_begun(self) -> Bool { not @yard.received.is_empty() or not @rushes.is_empty() }
 
 pub fn Shift.is_over(self) -> Bool {
   // No shift ends with a truck still waiting, or a load aboard a train that never pays.
@@ -107,8 +133,14 @@ pub fn Shift.fillable_wagons(self) -> Wagons {
   min(wagons_per_train - @yard.train.size, @trucks_until_due() + layers)
 }
 
-// The dollars that the trains have paid, less the loader's bill.
-pub fn Shift.earnings(self) -> Int { @departures.sum(departure => departure.pay()) - @loader_bill }
+pub fn Shift.rushes_left(self) -> Size { rushes_per_shift - @rushes.size }
+
+pub fn Shift.lab_bill(self) -> Size { rush_fee * @rushes.size }
+
+// The dollars that the trains have paid, less the loader's bill and the lab's.
+pub fn Shift.earnings(self) -> Int {
+  @departures.sum(departure => departure.pay()) - @loader_bill - @lab_bill()
+}
 
 // The last row of the report is the sum of the three above it.
 pub proof fn the_report_adds_up(shift: Shift) {
@@ -129,7 +161,24 @@ spec fn is_allowed(shift: Shift, move: Move) -> Bool {
     :tip(destination) => tipped_for_this_train < trucks_per_train and can_take(yard, destination)
     :reclaim(pile, outlet) => yard.piles[pile].size > 0 and can_take(yard, destination_of(outlet))
     :send_train => tipped_for_this_train == trucks_per_train
+    :rush(number) => shift.rushes.size < rushes_per_shift
+      and 1 <= number <= shift.dug.size
+      and not is_known(shift, number)
+      and can_be_sampled(shift, shift.dug[number - 1])
   }
+}
+
+// Whether the load with this number has its result, while the shift is on.
+spec fn is_known(shift: Shift, number: Int) -> Bool {
+  number + lab.delay <= shift.yard.received.size
+    or any rush in shift.rushes { rush.number == number }
+}
+
+spec fn can_be_sampled(shift: Shift, load: Load) -> Bool {
+  yard = shift.yard
+  yard.received.size < load.number <= yard.received.size + trucks_in_view
+    or yard.train.has(load)
+    or any pile in yard.piles { pile.has(load) }
 }
 
 spec fn can_take(yard: Yard, destination: Destination) -> Bool {
@@ -149,6 +198,14 @@ spec fn is_true_of(reason: Refusal, shift: Shift, move: Move) -> Bool {
     :train_full => move is :tip(:train) | :reclaim(_, :train) and not can_take(shift.yard, :train)
     :pile_full => move is :tip(:pile(pile)) and not can_take(shift.yard, :pile(pile))
     :pile_empty => move is :reclaim(pile, _) and shift.yard.piles[pile].is_empty()
+    :no_rushes_left => move is :rush(_) and shift.rushes.size == rushes_per_shift
+    :no_such_load => move is :rush(number) and every load in shift.dug { load.number != number }
+    :has_result =>
+      move is :rush(number) and 1 <= number <= shift.dug.size and is_known(shift, number)
+    :dumped => move is :rush(number) and any load in shift.yard.dump { load.number == number }
+    :shipped => move is :rush(number) and any load in shift.yard.shipped { load.number == number }
+    :not_in_view =>
+      move is :rush(number) and shift.yard.received.size + trucks_in_view < number <= shift.dug.size
   }
 }
 
@@ -164,8 +221,19 @@ pub fn Shift.refusal(self, move: Move) -> Refusal? {
     :reclaim(pile, _) if @yard.piles[pile].is_empty() => :pile_empty
     :tip(:train) | :reclaim(_, :train) if not @yard.has_room(:train) => :train_full
     :send_train if not is_due => :train_not_due
+    :rush(number) => @rush_refusal(number)
     else => none
   }
+}
+
+fn Shift.rush_refusal(self, number: Size) -> Refusal? {
+  if @rushes_left() == 0 { return :no_rushes_left }
+  load = @dug.get(number - 1) else return :no_such_load
+  if Lab.of(self).has_result(load) { return :has_result }
+  if @yard.dump.has(load) { return :dumped }
+  if @yard.shipped.has(load) { return :shipped }
+  if number > @yard.received.size + trucks_in_view { return :not_in_view }
+  none
 }
 
 pub proof fn the_player_is_never_stuck(shift: Shift) {
@@ -317,5 +385,6 @@ pub fn Shift.play(edit self, move: Move) {
       @departures.push(Departure { contract: @timetable[@departures.size], wagons: @yard.train })
       @yard.ship()
     }
+    :rush(number) => @rushes.push(Rush { number, trucks_tipped: @yard.received.size })
   }
 }

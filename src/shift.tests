@@ -52,11 +52,45 @@ test "a move that can't be made says why" {
   expect shift_after(tips(11, :dump) + [Move.send_train]) fails :train_not_due
 }
 
+test "a truck in view, a wagon or a buried layer can be rushed, even when the train is due" {
+  before = shift_after(tips(8, :dump) + tips(1, :train) + tips(3, :pile(0)))
+  var shift = copy before
+  shift.play(:rush(each(9..=16)))
+  expect shift.earnings() == -500 and shift.rushes_left() == 5
+  expect shift.yard == before.yard and shift.line() == before.line() and shift.departures.is_empty()
+}
+
+test "a rush that can't be made says why, and costs nothing" {
+  before =
+    shift_after(tips(10, :dump) + tips(2, :train) + [Move.send_train, :tip(:dump), :rush(15)])
+  for (number, reason) in [
+    (0, Refusal.no_such_load),
+    (9, Refusal.has_result),
+    (10, Refusal.dumped),
+    (11, Refusal.shipped),
+    (13, Refusal.dumped),
+    (15, Refusal.has_result),
+    (18, Refusal.not_in_view),
+    (24, Refusal.not_in_view),
+    (25, Refusal.no_such_load),
+  ] {
+    var shift = copy before
+    expect shift.refusal(:rush(number)) == reason
+    expect shift.play(:rush(number)) fails _
+    expect shift == before
+  }
+}
+
+test "a new train brings no new rushes" {
+  six = tips(2, :train) + List.filled_by(6, at => Move.rush(at + 1)) + tips(10, :dump)
+  expect shift_after(six + [Move.send_train, :rush(13)]) fails :no_rushes_left
+}
+
 test "the shift is over when the last train has left" {
   var shift = shift_after(full_train() + full_train())
   expect shift.is_over() and shift.contract() is none and shift.line().is_empty()
   expect shift.play(
-    each(Move.tip(:dump), Move.send_train, Move.reclaim(0, :dump))
+    each(Move.tip(:dump), Move.send_train, Move.reclaim(0, :dump), Move.rush(24))
   ) fails :shift_over
 }
 

@@ -24,10 +24,16 @@ pub fn dollars(amount: Int) -> Text {
 expect dollars(81_200) == "$81,200" and dollars(-300) == "-$300"
 
 pub table refusal(reason: Refusal) -> Str {
-  :shift_over    => "The shift is over."
-  :train_due     => "The trucks have to wait. Press Enter to send the train."
-  :train_not_due => "The train isn't due to leave yet."
-  :train_full    => "The train is full."
-  :pile_full     => "That pile is full."
-  :pile_empty    => "That pile is empty."
+  :shift_over     => "The shift is over."
+  :train_due      => "The trucks have to wait. Press Enter to send the train."
+  :train_not_due  => "The train isn't due to leave yet."
+  :train_full     => "The train is full."
+  :pile_full      => "That pile is full."
+  :pile_empty     => "That pile is empty."
+  :no_rushes_left => "There are no rushes left in this shift."
+  :no_such_load   => "There's no such load."
+  :has_result     => "That load already has its result."
+  :dumped         => "That load has been dumped."
+  :shipped        => "That load has been shipped."
+  :not_in_view    => "That truck isn't in view yet."
 }
