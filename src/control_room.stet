@@ -27,6 +27,7 @@ pub fn draw(edit frame: Frame, app: App) {
   draw_trucks(edit frame, app.shift, lab, contract)
   draw_results(edit frame, app.shift, lab, contract)
   train_panel.draw(edit frame, train_row, app.shift, lab, contract)
+  draw_rushes_left(edit frame, app.shift)
   for pile in 0..pile_count { draw_pile(edit frame, pile, app.shift.yard, lab, contract) }
   draw_timetable(edit frame, app.shift)
   draw_status(edit frame, app)
@@ -75,6 +76,13 @@ fn draw_results(edit frame: Frame, shift: Shift, lab: Lab, contract: Contract) {
     paint.grades(edit frame, lab_column + 4, row, load, lab, contract)
     frame.put(lab_column + 15, row, whereabouts(shift.yard, load), style)
   }
+}
+
+// This closes the lab's list, so it's drawn over the end of the train's heading.
+fn draw_rushes_left(edit frame: Frame, shift: Shift) {
+  left = shift.rushes_left().with_noun("rush", "rushes")
+  frame.put(lab_column - 1, train_row, " ", plain)
+  frame.put(lab_column + 1, train_row, " {left} left ", plain)
 }
 
 fn whereabouts(yard: Yard, load: Load) -> Text {

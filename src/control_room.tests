@@ -67,6 +67,11 @@ fn expect_results(screen: Screen, model: Model) {
   }
 }
 
+fn expect_rushes_left(screen: Screen, model: Model) {
+  noun = if model.rushes_left == 1 { "rush" } else { "rushes" }
+  expect screen.text(58, 6, 22).starts_with("─ {model.rushes_left} {noun} left ─")
+}
+
 fn expect_piles(screen: Screen, model: Model) {
   for pile, hints in ["a train z dump", "s train x dump", "d train c dump"] {
     column = 20 * pile
@@ -123,6 +128,7 @@ test "the control room shows each load, figure and color where the model has it"
       screen.expect_title_bar(model)
       expect_trucks(screen, model)
       expect_results(screen, model)
+      expect_rushes_left(screen, model)
       expect_piles(screen, model)
       expect_timetable(screen, model)
       expect_tally(screen, model)

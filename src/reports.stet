@@ -66,7 +66,7 @@ fn draw_blend(
 
 pub fn draw_shift_report(edit frame: Frame, shift: Shift) {
   draw_takings(edit frame, 1, shift)
-  draw_accounts(edit frame, 12, shift)
+  draw_accounts(edit frame, 13, shift)
   draw_rank(edit frame, 20, shift.earnings())
   paint.key_hints(edit frame, 0, paint.rows - 1, [
     ("n", "new shift"),
@@ -100,18 +100,13 @@ fn draw_takings(edit frame: Frame, row: Int, shift: Shift) {
   }
 
   below = row + 2 + shift.departures.size
-  frame.put(
-    2,
-    below,
-    table_row("Loader's bill", [words.dollars(-shift.loader_bill)], [takings_widths.sum()]),
-    plain,
-  )
-  frame.put(
-    2,
-    below + 1,
-    table_row("Earned", [words.dollars(shift.earnings())], [takings_widths.sum()]),
-    strong,
-  )
+  frame.put(2, below, sum_row("Loader's bill", -shift.loader_bill), plain)
+  frame.put(2, below + 1, sum_row("Lab's bill", -shift.lab_bill()), plain)
+  frame.put(2, below + 2, sum_row("Earned", shift.earnings()), strong)
+}
+
+fn sum_row(name: Str, dollars: Int) -> Text {
+  table_row(name, [words.dollars(dollars)], [takings_widths.sum()])
 }
 
 const accounts_widths = [7, 15, 18]

@@ -59,12 +59,13 @@ fn expect_takings(screen: Screen, model: Model) {
   }
 
   expect screen.line(9) == "Loader's bill {money(-model.loader_bill)}"
-  expect screen.line(10) == "Earned {money(model.earnings())}"
+  expect screen.line(10) == "Lab's bill {money(-model.lab_bill)}"
+  expect screen.line(11) == "Earned {money(model.earnings())}"
 }
 
 fn expect_accounts(screen: Screen, model: Model) {
   on_piles = model.dug.filter(load => model.place_of(load) is :pile(_))
-  expect screen.line(13) == "Tons Iron, kg Impurity, kg"
+  expect screen.line(14) == "Tons Iron, kg Impurity, kg"
   for at, (name, weight) in [
     ("Shipped", weigh(model.loads_in(:gone))),
     ("Left on the piles", weigh(on_piles)),
@@ -72,7 +73,7 @@ fn expect_accounts(screen: Screen, model: Model) {
     ("Dug", weigh(model.dug)),
   ] {
     figures = [weight.tons, weight.iron, weight.impurity].map(amount => amount.with_commas())
-    expect screen.line(14 + at) == "{name} {figures.join(" ")}"
+    expect screen.line(15 + at) == "{name} {figures.join(" ")}"
   }
 }
 

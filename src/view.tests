@@ -210,6 +210,7 @@ test "the report accounts for every dollar, ton and kilogram" {
     "1 Standard            338    62.3 (62.0)         4.5 (5.0)         $33,800",
     "2 Premium              94    67.1 (64.0)         4.5 (4.0)         $11,280",
     "Loader's bill                                                        -$258",
+    "Lab's bill                                                              $0",
     "Earned                                                             $44,822",
     "Shipped               432        273,842            19,440",
     "Left on the piles     188        126,158             8,460",

@@ -4,6 +4,7 @@
   1 Standard            338    62.3 (62.0)         4.5 (5.0)         $33,800
   2 Premium              94    67.1 (64.0)         4.5 (4.0)         $11,280
   Loader's bill                                                        -$258
+  Lab's bill                                                              $0
   Earned                                                             $44,822
 
 
@@ -16,7 +17,6 @@
   Left on the piles     188        126,158             8,460
   Dumped              1,600      1,078,720            72,000
   Dug                 2,220      1,478,720            99,900
-
 
   ★☆☆☆☆  Greenhorn
   Earn $300,000 to make Truck spotter.
