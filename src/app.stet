@@ -9,8 +9,12 @@ pub type Notice = nothing | moved(Load) | rushed(Load) | refused(Refusal)
 // The two pages of the rules.
 pub type Page = basics | gambles
 
-// On a receipt, the train has rolled some columns out of the station.
-pub type Screen = help(Page) | control_room | receipt(rolled: Size) | report
+pub type Screen =
+  | help(Page)
+  | control_room
+  | rush_question(digits: Text)  // It's asked in the control room, and these have been typed.
+  | receipt(rolled: Size)        // The train has rolled some columns out of the station.
+  | report
 
 pub data App {
   seed: Int,
@@ -71,6 +75,26 @@ pub fn App.play(edit self, move: Move) {
   }
 
   if move is :send_train { @screen = :receipt(0) }
+}
+
+pub fn App.ask_which_load(edit self) {
+  if @shift.rushes_left() == 0 {
+    @notice = :refused(:no_rushes_left)
+  } else {
+    @screen = :rush_question("")
+  }
+}
+
+// Closes the question, and rushes the load with this number, or the next truck if there are no
+// digits.
+pub fn App.answer_which_load(edit self, digits: Str) {
+  @screen = :control_room
+  number = if digits.is_empty() { @shift.yard.received.size + 1 } else { digits.to_int() }
+  if number is some(any_number) and Size.of(any_number) is some(size) {
+    @play(:rush(size))
+  } else {
+    @notice = :refused(:no_such_load)  // It's too large to be a number at all.
+  }
 }
 
 // Digs the same seed in the other kind of ground, unless the shift has begun.

@@ -20,6 +20,7 @@ const status_row = 21
 
 const lab_column = 58
 const pile_width = 20
+const answer_width = 40
 
 pub fn draw(edit frame: Frame, app: App) {
   contract = app.shift.contract() else panic("the control room closes when the shift is over")
@@ -30,7 +31,12 @@ pub fn draw(edit frame: Frame, app: App) {
   draw_rushes_left(edit frame, app.shift)
   for pile in 0..pile_count { draw_pile(edit frame, pile, app.shift.yard, lab, contract) }
   draw_timetable(edit frame, app.shift)
-  draw_status(edit frame, app)
+  frame.put(0, status_row, tally(app.shift.yard), faint)
+  if app.screen is :rush_question(digits) {
+    draw_question(edit frame, digits, app.shift)
+  } else {
+    draw_status(edit frame, app)
+  }
 }
 
 fn draw_trucks(edit frame: Frame, shift: Shift, lab: Lab, contract: Contract) {
@@ -132,7 +138,6 @@ fn draw_timetable(edit frame: Frame, shift: Shift) {
 }
 
 fn draw_status(edit frame: Frame, app: App) {
-  frame.put(0, status_row, tally(app.shift.yard), faint)
   if app.notice is :refused(reason) {
     frame.put(0, status_row + 1, words.refusal(reason), Style { ..paint.bad, bold: true })
   } else if app.shift.trucks_until_due() == 0 {
@@ -146,9 +151,36 @@ fn draw_status(edit frame: Frame, app: App) {
   paint.key_hints(edit frame, 0, status_row + 2, [
     ("t", "train"),
     ("1 2 3", "stockpile"),
-    ("w", "waste dump"),
+    ("w", "dump"),
     ("Enter", "send train"),
+    ("r", "rush"),
     ("?", "help"),
+    ("q", "quit"),
+  ])
+}
+
+// A number that's too long for its row scrolls, so that Backspace can be seen to work.
+fn draw_question(edit frame: Frame, digits: Str, shift: Shift) {
+  answer = if digits.size > answer_width {
+    "…{digits.last_bytes(answer_width - 1)}"
+  } else {
+    "{digits}"
+  }
+
+  frame.put(0, status_row + 1, "Rush which load? {answer}_", strong)
+  frame.put(
+    pile_count * pile_width + 1,
+    status_row + 1,
+    "It costs {words.dollars(rush_fee)}.",
+    plain,
+  )
+
+  means_next_truck = digits.is_empty() and not shift.line().is_empty()
+  paint.key_hints(edit frame, 0, status_row + 2, [
+    ("0–9", "its number"),
+    ("Enter", if means_next_truck { "the next truck" } else { "rush it" }),
+    ("Backspace", "correct"),
+    ("Esc", "cancel"),
     ("q", "quit"),
   ])
 }

@@ -2,7 +2,7 @@
 import ./model { Model, random_moves, weigh }
 import ./pit { Ground }
 import ./players { Player }
-import ./screens { Field, Grades, Screen, exactly, game_of, key_for, money, percent }
+import ./screens { Field, Grades, Screen, exactly, game_of, keys_for, money, percent }
 import ./shift { Move }
 
 fn true_grades(loads: [Load]) -> Grades {
@@ -94,12 +94,7 @@ fn expect_receipts_and_report(seed: Int, moves: [Move], ground: Ground = :ordina
   shift = Shift.from_seed(seed, ground)
   var game = game_of(shift), model = Model(shift), typed = ""
   for move in moves {
-    typed.add(key_for(move))
-    if move is :rush(_) {
-      _ = game.press(replace(edit typed, ""))
-      game.app.play(move)
-    }
-
+    typed.add(keys_for(move, model))
     if model.play(move) and move is :send_train {
       expect_receipt(game.look_after(typed), model)
       typed = "\r"
@@ -143,8 +138,8 @@ test "a train keeps its own loads, in order, as it rolls to the left" {
   for move in List.filled(4, Move.tip(:dump))
       + List.filled(8, Move.tip(:train))
       + [Move.send_train] {
+    _ = game.press(keys_for(move, model))
     expect model.play(move)
-    _ = game.press(key_for(move))
   }
 
   for rolled in 1..=72 {

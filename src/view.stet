@@ -54,7 +54,7 @@ fn draw(edit frame: Frame, app: App) {
   paint.title_bar(edit frame, app.seed, app.ground, app.shift.earnings())
   match app.screen {
     :help(page) => help.draw(edit frame, page, app)
-    :control_room => control_room.draw(edit frame, app)
+    :control_room | :rush_question(_) => control_room.draw(edit frame, app)
     :receipt(rolled) => reports.draw_receipt(edit frame, app.shift, rolled)
     :report => reports.draw_shift_report(edit frame, app.shift)
   }
@@ -77,8 +77,10 @@ fn handle_events(edit app: App) {
         if ui.is_pressed(key) { app.play(move) }
       }
 
+      if ui.is_pressed(:char('r')) { app.ask_which_load() }
       if ui.is_pressed(:char('?')) { app.screen = :help(:basics) }
     }
+    :rush_question(digits) => handle_answer(edit app, digits)
     :receipt(rolled) => {
       if rolled < train_panel.train_width and ui.every("roll", roll_time) {
         app.screen = :receipt(rolled + 1)
@@ -91,4 +93,19 @@ fn handle_events(edit app: App) {
       if ui.is_pressed(:char('r')) { app = App(app.seed, app.ground) }
     }
   }
+}
+
+fn handle_answer(edit app: App, digits: Str) {
+  for digit in "0123456789".chars {
+    if ui.is_pressed(:char(digit)) { app.screen = :rush_question("{digits}{digit}") }
+  }
+
+  // Some terminals send Ctrl-H for Backspace.
+  if not digits.is_empty()
+      and (ui.is_pressed(:backspace) or ui.is_pressed(:char('h'), mods: :ctrl)) {
+    app.screen = :rush_question(digits[..digits.size - 1])
+  }
+
+  if ui.is_pressed(:enter) { app.answer_which_load(digits) }
+  if ui.is_pressed(:escape) { app.carry_on() }
 }

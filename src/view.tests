@@ -20,7 +20,7 @@ fn screen_after(typed: Str) -> Text {
 }
 
 fn random_key(edit rng: random.Rng) -> Text {
-  rng.choice(["t", "w", "1", "2", "3", "a", "s", "d", "z", "x", "c", "?", "\r"])
+  rng.choice(["t", "w", "1", "2", "3", "a", "s", "d", "z", "x", "c", "r", "?", "\r"])
     else panic("there are keys")
 }
 
@@ -62,21 +62,25 @@ fn status_after(typed: Str) -> Text {
 }
 
 test status_after {
-  ""                 => ""
-  "tw"               => "#2 → dump"
-  "wt"               => "#2 → train"
-  "123"              => "#3 → pile 3"
-  "1122a"            => "#2 → train"
-  "1122xx"           => "#3 → dump"
-  "1s"               => "That pile is empty."
-  "222222"           => "That pile is full."
-  "ttttttttt"        => "The train is full."
-  "3ttttttttd"       => "The train is full."
-  "t\r"              => "The train isn't due to leave yet."
-  "wwwwwwwwwww"      => "#11 → dump"
-  "wwwwwwwwwwww"     => "The train is due. Press Enter to send it."
-  "wwwwwwwwwwww1"    => "The trucks have to wait. Press Enter to send the train."
-  "wwwwwwwwwwww\r\r" => ""
+  ""                      => ""
+  "tw"                    => "#2 → dump"
+  "wt"                    => "#2 → train"
+  "123"                   => "#3 → pile 3"
+  "1122a"                 => "#2 → train"
+  "1122xx"                => "#3 → dump"
+  "1s"                    => "That pile is empty."
+  "222222"                => "That pile is full."
+  "ttttttttt"             => "The train is full."
+  "3ttttttttd"            => "The train is full."
+  "t\r"                   => "The train isn't due to leave yet."
+  "wwwwwwwwwww"           => "#11 → dump"
+  "wwwwwwwwwwww"          => "The train is due. Press Enter to send it."
+  "wwwwwwwwwwww1"         => "The trucks have to wait. Press Enter to send the train."
+  "wwwwwwwwwwww\r\r"      => ""
+  "tr\r"                  => "#2 was rushed, for $500."
+  "wwwwwwwwwwwwr\r"       => "The train is due. Press Enter to send it."
+  "wwwwwwwwwwwwr12\r"     => "That load has been dumped."
+  "wwwwwwwwwwwt\r\rr12\r" => "That load has been shipped."
 }
 
 test "a refusal is red, and the call to send the train is yellow" {
@@ -289,15 +293,15 @@ test "m on either page of the rules switches the ground, and keeps the seed" {
 
 test "m does nothing in the control room, and isn't offered once the shift has begun" {
   var game = seventh_shift(each(Ground.all))
-  before = game.press(each("", "t?", "w? ", "1z?"))
+  before = game.press(each("", "t?", "w? ", "1z?", "r\r?", "r3\r? "))
   app = game.app
   expect not before.contains("  m mixed") and not before.contains("  m ordinary")
   expect game.press("m") == before and game.app == app
 }
 
-test "m works again in a replayed shift" {
+test "m still works after a rush that was refused, and in a replayed shift" {
   var game = seventh_shift()
-  expect game.press(six_trains + "r?m").contains("Mixed shift 7 ")
+  expect game.press(each("r9\r", six_trains + "r") + "?m").contains("Mixed shift 7 ")
 }
 
 fn has_quit_after(typed: Str) -> Bool {
@@ -340,16 +344,16 @@ fn does_q_ask(app: App, size: (Int, Int)) -> Bool {
 }
 
 // This goes by what the player has seen, and tries q after every key, in a small terminal too.
-test "q asks from the first truck until the report is shown, and at no other time" {
+test "q asks from the first truck or rush until the report is shown, and at no other time" {
   var rng = random.new(each(0..3))
   var game = game_of(Shift.from_seed(rng.below(1000)))
-  var has_tipped = false, has_seen_report = false
+  var has_begun = false, has_seen_report = false
   while not has_seen_report {
     screen = game.press(random_key(edit rng))
-    has_tipped = has_tipped or screen.contains("#1 → ")
+    has_begun = has_begun or screen.contains("#1 → ") or screen.contains("5 rushes left")
     has_seen_report = screen.contains("Where it all went")
     for size in [(80, 24), (60, 20)] {
-      expect does_q_ask(game.app, size) == (has_tipped and not has_seen_report)
+      expect does_q_ask(game.app, size) == (has_begun and not has_seen_report)
     }
   }
 
@@ -431,6 +435,7 @@ test "random keys reach the report, and every screen on the way can be drawn" {
 const help_screen: Str = embed "golden/help.txt"
 const second_help_screen: Str = embed "golden/second_help.txt"
 const control_room_screen: Str = embed "golden/control_room.txt"
+const question_screen: Str = embed "golden/rush_question.txt"
 const receipt_screen: Str = embed "golden/receipt.txt"
 const report_screen: Str = embed "golden/report.txt"
 
@@ -440,6 +445,7 @@ test "each screen is as its picture in golden/ shows it" {
   expect screen_after("? ").lines() == second_help_screen.lines()
   expect screen_after("wwttt1awwwwww\r").lines() == receipt_screen.lines()
   expect screen_after("wwttt1awwwwww\r\r2t23t12wt").lines() == control_room_screen.lines()
+  expect screen_after("1tr\rr1\rr").lines() == question_screen.lines()
   expect screen_after(whole_shift).lines() == report_screen.lines()
 }
 

@@ -21,4 +21,4 @@ Pays      $140/t   $29,784–$35,624 for 292 t as it stands
 a train  z dump     s train  x dump     d train  c dump
 Tons tipped 1,911 = train 292 + piles 481 + dump 800 + shipped 338
 #21 → train
-t train  1 2 3 stockpile  w waste dump  Enter send train  ? help  q quit
+t train  1 2 3 stockpile  w dump  Enter send train  r rush  ? help  q quit
