@@ -5,7 +5,7 @@ import ./contract { off_spec_penalty, penalty_per_tenth }
 import ./lab
 import ./paint
 import ./pit { edge_estimate }
-import ./shift { loader_fee, trucks_per_train }
+import ./shift { loader_fee, rush_fee, rushes_per_shift, trucks_in_view, trucks_per_train }
 import ./words
 import ./yard { layers_per_pile, wagons_per_train }
 
@@ -37,7 +37,7 @@ fn draw_basics(edit frame: Frame) {
     loses ${off_spec_penalty} a ton, and ${penalty_per_tenth} more for each 0.1% that it misses by.
 
     A truck shows only a range, such as 58–63% iron. The truth is always in that
-    range, and the lab reports it {lab.delay} trucks later.
+    range, and the lab reports it {lab.delay} trucks later, unless you pay to rush it.
 
     A stockpile holds {layers_per_pile} layers and gives back the newest first, for ${loader_fee} a ton.
     Save rich ore for the fussy trains, and leave a wagon free to fix the blend.
@@ -58,15 +58,32 @@ fn draw_basics(edit frame: Frame) {
 }
 
 fn draw_gambles(edit frame: Frame) {
+  rushing = """
+    For ${rush_fee}, the lab gives you one load's exact figures at once. No truck
+    moves meanwhile. You get {rushes_per_shift} rushes a shift, in either kind of ground.
+
+    You can rush a load that has no result yet, if it's one of the {trucks_in_view} trucks in
+    view, on the train or on a pile, even buried. A refusal costs nothing.
+    """
+  paint.heading(edit frame, 0, 2, paint.columns, "Rushing a sample")
+  draw_text(edit frame, 3, rushing)
+  draw_keys(edit frame, 9, [
+    ("r", "in the control room, ask which load, so you can type its number"),
+    ("Enter", "rush that load, or the next truck if you typed nothing"),
+    ("Esc", "cancel"),
+  ])
+
   (iron, impurity) = (words.span(edge_estimate.iron), words.span(edge_estimate.impurity))
   mixed_ground = """
     A mixed shift is dug along the edge of the ore. Every third truck shows
     {iron}% iron and {impurity}% impurity, and is equally likely to be anywhere in
     those ranges. All else is as in the ordinary shift with the same number.
     """
-  paint.heading(edit frame, 0, 2, paint.columns, "Mixed ground")
-  draw_text(edit frame, 3, mixed_ground)
-  draw_keys(edit frame, 7, [("m", "switch between ordinary and mixed, before the first truck")])
+  paint.heading(edit frame, 0, 14, paint.columns, "Mixed ground")
+  draw_text(edit frame, 15, mixed_ground)
+  draw_keys(edit frame, 19, [
+    ("m", "switch between ordinary and mixed, until your first tip or rush"),
+  ])
 }
 
 fn draw_text(edit frame: Frame, row: Int, text: Str) {

@@ -8,7 +8,7 @@
   loses $10 a ton, and $2 more for each 0.1% that it misses by.
 
   A truck shows only a range, such as 58–63% iron. The truth is always in that
-  range, and the lab reports it 4 trucks later.
+  range, and the lab reports it 4 trucks later, unless you pay to rush it.
 
   A stockpile holds 5 layers and gives back the newest first, for $3 a ton.
   Save rich ore for the fussy trains, and leave a wagon free to fix the blend.
