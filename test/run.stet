@@ -28,15 +28,22 @@ fn main() {
   terminal = Exec.stream(child, :input) else panic("it has no terminal")
   var screen = tui.Pane.new(80, 24, 0)
   wait_for(terminal, edit screen, "You run the control room")
+  terminal.add("m".bytes)
+  wait_for(terminal, edit screen, "Mixed shift")
   for train in 1..=6 {
     terminal.add("\r".bytes)
     wait_for(terminal, edit screen, "Train {train} of 6")
+    terminal.add("r".bytes)
+    wait_for(terminal, edit screen, "Rush which load?")
+    terminal.add("\r".bytes)
+    wait_for(terminal, edit screen, "#{12 * train - 11} was rushed")
     terminal.add("tttt112twt2wazsx\r".bytes)
     wait_for(terminal, edit screen, "Train {train} is away")
   }
 
   terminal.add("\r".bytes)
   wait_for(terminal, edit screen, "Where it all went")
+  wait_for(terminal, edit screen, "-$3,000")
   terminal.add("q".bytes)
 
   // Read to the end, since it can't end while the terminal's buffer is full.
