@@ -99,6 +99,9 @@ pub fn App.answer_which_load(edit self, digits: Str) {
 
 // Digs the same seed in the other kind of ground, unless the shift has begun.
 pub fn App.switch_ground(edit self) {
+  // So it can't undo a move, or take back the price of a result that has been seen.
+  claim if (old @shift).yard.received.size + (old @shift).rushes.size > 0 { self == old self }
+
   if @shift.has_begun() { return }
   self = App { ..App(@seed, if @ground is :mixed { :ordinary } else { :mixed }), screen: @screen }
 }

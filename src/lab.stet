@@ -19,7 +19,10 @@ pub data Lab { reported: Size, rushes: List<Rush> = [] }
 // The lab catches up when the shift is over.
 pub fn Lab.of(shift: Shift) -> Lab {
   claim every load in shift.dug {
-    result.has_result(load) == (shift.is_over() or load.number + delay <= shift.yard.received.size)
+    result.has_result(load)
+      == (shift.is_over()
+        or load.number + delay <= shift.yard.received.size
+        or any rush in shift.rushes { rush.number == load.number })
   }
 
   reported = if shift.is_over() { shift.dug.size } else { max(shift.yard.received.size - delay, 0) }

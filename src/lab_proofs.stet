@@ -76,10 +76,14 @@ spec fn look_alike(lab: Lab, one: Load, other: Load) -> Bool {
   one.number == other.number
     and one.tons == other.tons
     and one.estimate == other.estimate
-    and (one.number > lab.reported or one.truth == other.truth)
+    and (is_secret(lab, one) or one.truth == other.truth)
 }
 
-// Nothing that the lab says of a load or a train depends on a result that isn't due.
+spec fn is_secret(lab: Lab, load: Load) -> Bool {
+  load.number > lab.reported and every rush in lab.rushes { rush.number != load.number }
+}
+
+// Nothing that the lab says of a load or a train depends on a result that's neither due nor rushed.
 pub proof fn no_result_leaks_early(
   lab: Lab,
   contract: Contract,

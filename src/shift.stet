@@ -5,7 +5,8 @@ import ./lab { Lab }
 import ./ore { Load, iron_in, tons_in }
 import ./pit { Ground }
 import ./yard {
-  Destination, Outlet, Pile, Wagons, Yard, layers_per_pile, pile_count, wagons_per_train,
+  Destination, Outlet, Pile, Wagons, Yard, is_on_hand_or_gone, layers_per_pile, pile_count,
+  wagons_per_train,
 }
 
 // A train is due to leave once this many trucks have tipped since the last one left.
@@ -74,7 +75,12 @@ pub type Shift {
   claim @loader_bill
     <= loader_fee * (tons_in(@yard.train) + tons_in(@yard.dump) + tons_in(@yard.shipped))
 
+  // Only real loads are rushed, and none of them twice.
   claim @rushes.size <= rushes_per_shift
+  claim every rush in @rushes { 1 <= rush.number <= @dug.size }
+  claim every later in 0..@rushes.size {
+    every earlier in 0..later { @rushes[earlier].number != @rushes[later].number }
+  }
 
 spec fn is_numbered(loads: [Load]) -> Bool {
   every at, load in loads { load.number == at + 1 }
@@ -84,7 +90,7 @@ pub fn Shift.new(dug: [Load], timetable: [Contract]) -> Shift {
   proved require timetable.size <= max_trains
   proved require is_numbered(dug) and dug.size == timetable.size * trucks_per_train
 
-  claim result.dug == dug and result.timetable == timetable
+  claim result.dug == dug and result.timetable == timetable and result.rushes.is_empty()
   claim result.line() == dug and result.departures.is_empty() and result.earnings() == 0
 
   Shift { dug, timetable }
@@ -135,7 +141,12 @@ pub fn Shift.fillable_wagons(self) -> Wagons {
 
 pub fn Shift.rushes_left(self) -> Size { rushes_per_shift - @rushes.size }
 
-pub fn Shift.lab_bill(self) -> Size { rush_fee * @rushes.size }
+pub fn Shift.lab_bill(self) -> Size {
+  // These figures are the owner's, and don't come from the constants.
+  claim result == 500 * @rushes.size and @rushes.size <= 6
+
+  rush_fee * @rushes.size
+}
 
 // The dollars that the trains have paid, less the loader's bill and the lab's.
 pub fn Shift.earnings(self) -> Int {
@@ -227,8 +238,12 @@ pub fn Shift.refusal(self, move: Move) -> Refusal? {
 }
 
 fn Shift.rush_refusal(self, number: Size) -> Refusal? {
+  claim if not @is_over() { (result is none) == is_allowed(self, :rush(number)) }
+  claim if not @is_over() and result is some(reason) { is_true_of(reason, self, :rush(number)) }
+
   if @rushes_left() == 0 { return :no_rushes_left }
   load = @dug.get(number - 1) else return :no_such_load
+  proof is_on_hand_or_gone(@yard, load)
   if Lab.of(self).has_result(load) { return :has_result }
   if @yard.dump.has(load) { return :dumped }
   if @yard.shipped.has(load) { return :shipped }
@@ -263,11 +278,12 @@ pub fn Shift.train_after(self, moves: [Move]) -> List<Load> {
   later.yard.train
 }
 
-// No shift has more moves to go than this: two for a truck, one for a layer and one for a train.
+// No shift has more moves to go than this: two for a truck, and one for a layer, a train or a rush.
 spec fn most_moves_left(shift: Shift) -> Int {
   yard = shift.yard
   layers = yard.piles[0].size + yard.piles[1].size + yard.piles[2].size
-  2 * (shift.dug.size - yard.received.size) + layers + shift.timetable.size - shift.departures.size
+  trains = shift.timetable.size - shift.departures.size
+  2 * (shift.dug.size - yard.received.size) + layers + trains + rushes_per_shift - shift.rushes.size
 }
 
 spec fn loads_at(yard: Yard, destination: Destination) -> [Load] {
@@ -340,6 +356,28 @@ pub fn Shift.play(edit self, move: Move) {
     @yard.shipped == (old @yard).shipped
   }
 
+  // A rush moves no ore, and nothing else is billed as one.
+  claim if succeeds and move is :rush(number) {
+    @yard == old @yard
+      and @rushes == old @rushes + [Rush { number, trucks_tipped: @yard.received.size }]
+  } else {
+    @rushes == old @rushes
+  }
+
+  // It buys the truth about that load, which was still a secret, and nothing about any other.
+  claim if succeeds and move is :rush(number) {
+    every load in @dug {
+      shown = Lab.of(self).reading(load)
+      if load.number == number {
+        not Lab.of(old self).has_result(load)
+          and shown.worst() == load.truth
+          and shown.best() == load.truth
+      } else {
+        shown == Lab.of(old self).reading(load)
+      }
+    }
+  }
+
   // Only a tip moves the line of trucks, and then by one.
   claim if succeeds and move is :tip(_) {
     @line() == (old self).line()[1..]
@@ -364,10 +402,12 @@ pub fn Shift.play(edit self, move: Move) {
     @departures == old @departures
   }
 
-  // A train adds its pay under the contract that was on show, and only the loader takes any away.
+  // A train adds its pay under the contract that was on show, and only the two bills take any away.
   claim if (old self).earnings() returns before and @earnings() returns after {
     if succeeds and move is :send_train {
       (old self).contract() is some(contract) and after == before + contract.pay((old @yard).train)
+    } else if succeeds and move is :rush(_) {
+      after == before - rush_fee
     } else {
       after == before - (@loader_bill - old @loader_bill)
     }

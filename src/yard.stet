@@ -57,6 +57,25 @@ spec fn is_oldest_first(layers: [Load]) -> Bool {
   }
 }
 
+// A load that was tipped is either still on hand or gone for good, and any other is neither.
+pub proof fn is_on_hand_or_gone(yard: Yard, load: Load) {
+  spec is_on_hand = yard.train.has(load) or any pile in yard.piles { pile.has(load) }
+  spec is_gone = yard.dump.has(load) or yard.shipped.has(load)
+  claim yard.received.has(load) == (is_on_hand or is_gone)
+  claim not (is_on_hand and is_gone)
+
+  has_one_copy_at_most(yard.received, load)
+  prove copies(yard.received, load) == copies(everywhere(yard), load)
+}
+
+proof fn has_one_copy_at_most(loads: [Load], load: Load) {
+  require every at, other in loads { other.number == at + 1 }
+
+  claim copies(loads, load) <= if load.number <= loads.size { 1 } else { 0 }
+
+  if loads.size > 0 { has_one_copy_at_most(loads[..loads.size - 1], load) }
+}
+
 pub fn Yard.new() -> Yard { Yard {} }
 
 pub fn Yard.stockpiled(self) -> List<Load> {
