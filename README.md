@@ -8,6 +8,7 @@ really in them.
     stet build
     tmp/main              # a random shift
     tmp/main --seed 7     # the same shift each time
+    tmp/main --mixed      # a shift in mixed ground
 
 | Key | What it does |
 |-|-|
@@ -17,8 +18,10 @@ really in them.
 | `a` `s` `d` | loads the top layer of pile 1, 2 or 3 into the train, for $3 a ton |
 | `z` `x` `c` | takes that layer to the dump, for the same fee |
 | Enter | sends the train, once it's due |
-| `?` | shows the rules, from the control room |
-| `q` | quits, but asks first from the first truck until the report is shown |
+| `r` | asks which load to rush through the lab, for $500 |
+| `?` | shows the rules, from the control room, and Space turns their page |
+| `m` | switches between ordinary and mixed ground, on the rules screen, until the first truck or rush |
+| `q` | quits, but asks first from the first truck or rush until the report is shown |
 
 A train has eight wagons, and is due every 12 trucks. It pays its contract's price if the blend has
 enough iron and little enough impurity. If not, it loses $10 a ton, and $2 more for each 0.1% that it
@@ -30,8 +33,16 @@ the train is due plus all the layers on the piles, buried or not. If that's none
 The grade is only a guide: it supposes that every one of those wagons will be filled, though you may
 not want every layer.
 
+In mixed ground, every third truck shows 52–70 iron and 1–9 impurity, and could be anywhere in those
+ranges. The rest is as in that seed's ordinary shift.
+
+A rush gives one load's result at once, and takes no time. You get six a shift, in either ground.
+After `r`, type the load's number and press Enter, or press Enter alone for the next truck. Backspace
+corrects, and Esc cancels. The load has to be without a result, and be one of the four trucks in view,
+on the train or on a pile, even buried. A refusal costs nothing.
+
 ## What's proved
-These hold for any seed and any moves.
+These hold for any seed, either ground and any moves. A rush is one of the moves.
 - Every load that was tipped is in exactly one place, unchanged since it was dug, and the tons of ore
   and of iron add up. At the end, what was shipped, stockpiled and dumped comes to what was dug.
 - A load goes where it's sent, and every other load stays where it was, in the same order. Only a
@@ -39,12 +50,16 @@ These hold for any seed and any moves.
 - A stockpile gives back its top layer, and that's always its newest.
 - The loader charges its fee for each ton of the layer that it lifts, and for nothing else.
 - A load's true quality is within the range that the lab gives for it. That range is the truck's
-  estimate until the result is due, and exact from then on.
+  estimate until the result is due or rushed, and exact from then on.
+- A rush makes the lab give the exact truth of that load, which had no result, and leaves what it gives
+  for every other load as it was. It moves and changes no ore, and delays no other result.
+- The lab's bill is $500 for each rush. No load is rushed twice, and no more than six in a shift.
+- Switching the ground does nothing once a truck has tipped or a sample has been rushed.
 - A train's true blend, to a tenth of a percent, and its pay are within the ranges that are forecast.
   Their ends are those of the worst and the best ore that the lab's ranges allow, so they meet once
   every result is in.
-- Nothing that the lab says of a load or a train, including its advice, depends on a result that
-  isn't due.
+- Nothing that the lab says of a load or a train, including its advice, depends on a result that's
+  neither due nor rushed.
 - The count of wagons that can still be filled is exact. No moves put more loads on the train, and
   there are moves that put that many on.
 - When the advice for that count says that the rest can't fix a train's iron or impurity, or that any
@@ -52,17 +67,18 @@ These hold for any seed and any moves.
 - The loads that are paid for are just those that were shipped, each once. A train earns its full
   price just when its true contents meet its contract, and never more. A better blend never earns
   less a ton.
-- Earnings start at nothing, and change only by a train's pay or the loader's charge. Any sum
-  earns the highest rank whose threshold it meets.
+- Earnings start at nothing, and change only by a train's pay, the loader's charge or the lab's. Any
+  sum earns the highest rank whose threshold it meets.
 - A move is refused just when the rules forbid it, for a reason that's true, and then the shift is
   unchanged. There's always a move until the shift is over, and each one brings the end nearer.
-- Making a move never panics. The notice that it leaves has the load that moved or the reason for the
-  refusal, and each train that leaves opens a receipt.
+- Making a move never panics. The notice that it leaves has the load that moved or was rushed, or the
+  reason for the refusal, and each train that leaves opens a receipt.
 
-The proofs stop short of the keys and of all drawing. They use the program's own constants, so they
-don't say that the fee is $3 or the delay four trucks. Nor do they rule out a panic in digging a
-shift, in working out a blend, a forecast, the advice or a pay, or in drawing. Sums and indexes there
-are checked as the game runs, and a panic during play undoes just that key.
+The proofs stop short of the keys and of all drawing. Apart from the lab's bill, they use the program's
+own constants, so they don't say that the loader's fee is $3, the delay four trucks or the view four
+trucks long. Nor do they rule out a panic in digging a shift, in working out a blend, a forecast, the
+advice or a pay, or in drawing. Sums and indexes there are checked as the game runs, and a panic during
+play undoes just that key.
 
 ## What's only tested
 - The figures: the prices, the penalties, the fee, the lab's delay, the timetable and the room in a
@@ -72,6 +88,8 @@ are checked as the game runs, and a panic during play undoes just that key.
   colors are read back from the cells and compared with that model: in the control room after every
   key, on every receipt, and in the report. One picture of each screen pins its words, and examples
   cover the status line. A script plays a whole shift in the built program.
+- The rush question: that the number that's typed is the one that's rushed, and that no key moves ore
+  while it's open. The order of the lab's list is compared with the model's.
 - When `q` asks first. It's tried after every key of whole shifts.
 - That the screens ask the lab, and so give no result away early. A receipt and the earnings do
   reflect a departed train's true blend.
@@ -80,4 +98,7 @@ are checked as the game runs, and a panic during play undoes just that key.
   wagon that can be filled gets 100 tons. If no grade would be enough, a fix is called a long shot,
   unless it's sure to fail.
 - The pit's runs of ore, and that the truth is equally likely to be anywhere in a range.
-- That skill pays. Of three automatic players, the one that uses the stockpiles earns far the most.
+- That a mixed shift differs from the ordinary one only in every third load's ore, and that `--mixed`,
+  `m`, `n` and `r` give the right kind of shift.
+- That skill pays. Of three automatic players, the one that uses the stockpiles earns far the most, in
+  either ground. None of them rushes.
