@@ -54,5 +54,5 @@ All of these hold in mixed ground too.
 - Nothing is saved. `q` quits at once before the first truck or rush, and on the report. Ctrl-C never
   asks.
 - Keys are lowercase, so letters do nothing with Caps Lock on. Alt and a key counts as Esc and then
-  that key, so it makes the move.
+  that key, so it makes the move. At the rush question, it cancels the question first.
 - A terminal that's too small takes no moves until it's made larger.
