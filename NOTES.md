@@ -1,7 +1,8 @@
 # Notes
 
 ## Open questions about the spec
-None.
+- **What should a try say while a result is still out?** The ticket's cases all have every result in.
+  Exact figures would give a result away for free, against rule 5, so for now a try gives ranges.
 
 ## Rules that must always hold
 1. **Nothing is lost or made up.** Every load that was tipped is in exactly one place: a train, a
@@ -13,7 +14,7 @@ None.
    be fixed, or that any ore will do, only when that's certain, whatever moves follow. No moves can put
    more loads on a train than the advice counts.
 5. **The lab is late, but exact.** A load's true quality is hidden until its result is due or I've
-   rushed it, and the advice doesn't give it away.
+   rushed it, and neither the advice nor a try gives it away.
 6. **A train pays for what's really in it,** once, and better ore never pays less.
 7. **I'm never stuck.** There's a move until the shift is over, and a refused one changes nothing.
 8. **A stray `q` loses nothing.** From the first truck or rush until the report is shown, it never
@@ -22,6 +23,10 @@ None.
    and changes no ore, and every other result comes just when it would have.
 10. **I pay $500 for each sample that's rushed,** never twice for one load, and never for more than
     six in a shift.
+11. **A try changes nothing.** No ore moves, no time passes, nothing is charged, and the shift doesn't
+    begin. It's refused just when its move would be, in the same words.
+12. **A try never misleads me.** If I make that move and the train leaves with nothing more, the receipt
+    and my earnings bear it out: they match its figures, or lie within its ranges.
 
 All of these hold in mixed ground too.
 
@@ -43,7 +48,12 @@ All of these hold in mixed ground too.
   canceled doesn't stop it. `n` and `r` on the report keep the kind of shift.
 - The rush question takes digits, Backspace, Enter, Esc and `q`, and ignores every other key, even `?`.
   Enter alone after the last truck is refused, since there's no such load.
-- A rush is refused for one reason. A load that has its result is refused for that, wherever it is.
+- A rush is refused for one reason. With none left, `r` still asks, and every answer is refused for
+  that. Otherwise a load that has its result is refused for that, wherever it is.
+- A try's answer stays through the rules screen and a canceled rush. A refusal replaces it, and
+  switching the ground clears it.
+- A try's range of gains takes the loads aboard to be the same ore with the new load as without it. So
+  it's usually much narrower than the gap between the two ranges of pay.
 - The lab's list is in the order that results came. A rushed load isn't listed again at its usual turn.
 - The report has the lab's bill even if it's $0.
 - Every shift has the same six contracts. Bulk is first, and the seed shuffles the rest.
@@ -53,6 +63,7 @@ All of these hold in mixed ground too.
 - The ranks begin at $300,000, $380,000, $450,000 and $500,000.
 - Nothing is saved. `q` quits at once before the first truck or rush, and on the report. Ctrl-C never
   asks.
-- Keys are lowercase, so letters do nothing with Caps Lock on. Alt and a key counts as Esc and then
-  that key, so it makes the move. At the rush question, it cancels the question first.
+- With Caps Lock on, `t`, `a`, `s` and `d` only try their moves, and other letters do nothing. Alt and a
+  key counts as Esc and then that key, so it makes the move or the try. At the rush question, it
+  cancels the question first.
 - A terminal that's too small takes no moves until it's made larger.
