@@ -77,20 +77,17 @@ pub fn App.play(edit self, move: Move) {
   if move is :send_train { @screen = :receipt(0) }
 }
 
-pub fn App.ask_which_load(edit self) {
-  if @shift.rushes_left() == 0 {
-    @notice = :refused(:no_rushes_left)
-  } else {
-    @screen = :rush_question("")
-  }
-}
+// It asks even with no rushes left, or a number that's typed from habit would tip trucks.
+pub fn App.ask_which_load(edit self) { @screen = :rush_question("") }
 
 // Closes the question, and rushes the load with this number, or the next truck if there are no
 // digits.
 pub fn App.answer_which_load(edit self, digits: Str) {
   @screen = :control_room
   number = if digits.is_empty() { @shift.yard.received.size + 1 } else { digits.to_int() }
-  if number is some(any_number) and Size.of(any_number) is some(size) {
+  if @shift.rushes_left() == 0 {
+    @notice = :refused(:no_rushes_left)
+  } else if number is some(any_number) and Size.of(any_number) is some(size) {
     @play(:rush(size))
   } else {
     @notice = :refused(:no_such_load)  // It's too large to be a number at all.

@@ -168,12 +168,17 @@ fn draw_question(edit frame: Frame, digits: Str, shift: Shift) {
   }
 
   frame.put(0, status_row + 1, "Rush which load? {answer}_", strong)
-  frame.put(
-    pile_count * pile_width + 1,
-    status_row + 1,
-    "It costs {words.dollars(rush_fee)}.",
-    plain,
-  )
+  terms_column = pile_count * pile_width + 1
+  if shift.rushes_left() == 0 {
+    frame.put(terms_column, status_row + 1, "No rushes are left.", Style {
+      ..paint.bad,
+      bold: true,
+    })
+
+    return paint.key_hints(edit frame, 0, status_row + 2, [("Esc", "cancel"), ("q", "quit")])
+  }
+
+  frame.put(terms_column, status_row + 1, "It costs {words.dollars(rush_fee)}.", plain)
 
   means_next_truck = digits.is_empty() and not shift.line().is_empty()
   paint.key_hints(edit frame, 0, status_row + 2, [

@@ -94,7 +94,7 @@ fn expect_receipts_and_report(seed: Int, moves: [Move], ground: Ground = :ordina
   shift = Shift.from_seed(seed, ground)
   var game = game_of(shift), model = Model(shift), typed = ""
   for move in moves {
-    typed.add(keys_for(move, model))
+    typed.add(keys_for(move))
     if model.play(move) and move is :send_train {
       expect_receipt(game.look_after(typed), model)
       typed = "\r"
@@ -138,7 +138,7 @@ test "a train keeps its own loads, in order, as it rolls to the left" {
   for move in List.filled(4, Move.tip(:dump))
       + List.filled(8, Move.tip(:train))
       + [Move.send_train] {
-    _ = game.press(keys_for(move, model))
+    _ = game.press(keys_for(move))
     expect model.play(move)
   }
 

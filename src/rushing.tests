@@ -98,9 +98,33 @@ test "the Enter that answers doesn't send a train that's due" {
   expect truck(game.look_after("\r"), 0) == "#13 67.5 3.6"
 }
 
+const six_rushes = "r1\rr2\rr3\rr4\rttr5\rr6\r"
+
+test "with no rushes left, r still asks, so a number that's typed from habit tips no truck" {
+  var game = seventh_shift()
+  asking = game.look_after(six_rushes + "r")
+  expect asking.line(22) == "Rush which load? _ No rushes are left."
+  expect asking.line(23) == "Esc cancel q quit"
+
+  screen = game.look_after("3\r")
+  expect screen.line(22) == "There are no rushes left in this shift."
+  expect game.app.screen is :control_room and truck(screen, 0).starts_with("#3 ")
+  expect screen.line(19) == "········ ········ ········ 6 ≥64.0 ≤4.0 $140/t"
+  expect_account(screen, "-$3,000", 0)
+}
+
+test "with no rushes left, any answer is refused for that, and doesn't send a train that's due" {
+  var game = seventh_shift()
+  _ = game.press(six_rushes + each("", "wwwwwwwwww"))
+  shift = game.app.shift
+  answer = each("", "0", "1", "13", "72", "73", "18446744073709551623")
+  expect game.look_after("r{answer}\r").line(22) == "There are no rushes left in this shift."
+  expect game.app.shift == shift and game.app.screen is :control_room
+}
+
 test "there are six rushes in a shift, and six again in the next" {
   var game = seventh_shift()
-  screen = game.look_after("r1\rr2\rr3\rr4\rttr5\rr6\rr")
+  screen = game.look_after(six_rushes + "r\r")
   expect screen.line(22) == "There are no rushes left in this shift."
   expect_account(screen, "-$3,000", 0)
 
@@ -187,7 +211,7 @@ test "no figure or color gives away a load that wasn't rushed" (
   shift = Shift.from_seed(seed, ground)
   var model = Model(shift), typed = ""
   for move in random_moves(seed, []).first_items(length) {
-    typed.add(keys_for(move, model))
+    typed.add(keys_for(move))
     if model.play(move) and move is :send_train { typed.add("\r") }
   }
 

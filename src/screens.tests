@@ -36,8 +36,8 @@ pub fn Game.look_after(edit self, typed: Str) -> Screen {
   Screen(@render())
 }
 
-// As README.md lists them. With no rushes left, r doesn't ask, so there's no number to type.
-pub fn keys_for(move: Move, model: Model) -> Text {
+// As README.md lists them.
+pub fn keys_for(move: Move) -> Text {
   match move {
     :tip(:train) => "t"
     :tip(:pile(pile)) => ["1", "2", "3"][pile]
@@ -45,7 +45,7 @@ pub fn keys_for(move: Move, model: Model) -> Text {
     :reclaim(pile, :train) => ["a", "s", "d"][pile]
     :reclaim(pile, :dump) => ["z", "x", "c"][pile]
     :send_train => "\r"
-    :rush(number) => if model.rushes_left == 0 { "r" } else { "r{number}\r" }
+    :rush(number) => "r{number}\r"
   }
 }
 
@@ -181,7 +181,7 @@ pub fn watch_control_room(shift: Shift, moves: [Move], check: fn(Screen, Model))
   var game = game_of(shift), model = Model(shift)
   check(game.look_after(""), model)
   for move in moves {
-    keys = keys_for(move, model)
+    keys = keys_for(move)
     has_receipt = model.play(move) and move is :send_train
     screen = game.look_after(if has_receipt { "\r\r" } else { keys })
     if not model.is_over() { check(screen, model) }
