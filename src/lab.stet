@@ -3,7 +3,7 @@ part lab_proofs
 
 import ./contract { Contract }
 import ./ore {
-  Contents, Estimate, Grade, Load, Quality, Span, blend, contents, impurity_in, iron_in,
+  Contents, Estimate, Grade, Load, Quality, Span, Tons, blend, contents, impurity_in, iron_in,
   lies_within, tons_in,
 }
 import ./shift { Move, Rush, Shift }
@@ -118,6 +118,60 @@ pub fn Lab.pay_range(self, contract: Contract, loads: [Load]) -> (Size, Size) {
   }
 
   (tons * contract.rate(range.worst()), tons * contract.rate(range.best()))
+}
+
+// The least and the most that one more load could add to the pay of a train with these loads.
+pub fn Lab.gain_range(self, contract: Contract, loads: [Load], added: Load) -> (Int, Int) {
+  if loads.is_empty() { return @pay_range(contract, [added]) }
+  worst = @supposing(loads, known => known.worst())
+  best = @supposing(loads, known => known.best())
+  gain_between(contract, worst, best, added.tons, @reading(added))
+}
+
+// The same, for a train that holds anything from `worst` to `best`. It holds the same ore with the
+// load as without it, so subtracting one range of pay from another would be far too wide. And the
+// gain jumps wherever a blend crosses a limit, so this tries every blend that the train could have.
+fn gain_between(
+  contract: Contract,
+  worst: Contents,
+  best: Contents,
+  added_tons: Tons,
+  added: Estimate,
+) -> (Int, Int) {
+  var least = Int.max_value(), most = Int.min_value()
+  for iron in worst.blend().iron..=best.blend().iron {
+    for impurity in best.blend().impurity..=worst.blend().impurity {
+      mixed = Quality { iron, impurity }
+      (poorest, richest) = with_blend(mixed, worst, best)
+      pay = worst.tons * contract.rate(mixed)
+      least = min(least, pay_for(contract, poorest.plus(added_tons, added.worst())) - pay)
+      most = max(most, pay_for(contract, richest.plus(added_tons, added.best())) - pay)
+    }
+  }
+
+  (least, most)
+}
+
+// Of the contents from `worst` to `best`, the poorest and the richest that round to this blend.
+fn with_blend(mixed: Quality, worst: Contents, best: Contents) -> (Contents, Contents) {
+  tons = worst.tons
+  poorest = Contents {
+    tons,
+    iron_kg: max(mixed.iron * tons, worst.iron_kg),
+    impurity_kg: min(mixed.impurity * tons, worst.impurity_kg),
+  }
+
+  richest = Contents {
+    tons,
+    iron_kg: min((mixed.iron + 1) * tons - 1, best.iron_kg),
+    impurity_kg: max((mixed.impurity - 1) * tons + 1, best.impurity_kg),
+  }
+
+  (poorest, richest)
+}
+
+fn pay_for(contract: Contract, train: Contents) -> Size {
+  train.tons * contract.rate(train.blend())
 }
 
 // What the rest of a train needs, to meet one of its contract's two limits.

@@ -46,6 +46,15 @@ pub fn Load.new(number: Size, tons: Tons, estimate: Estimate, truth: Quality) ->
 // What some loads really weigh. These are whole numbers, so nothing is lost to rounding.
 pub data Contents { tons: Size, iron_kg: Size, impurity_kg: Size }
 
+// These contents, and that many more tons of ore.
+pub fn Contents.plus(self, tons: Tons, quality: Quality) -> Contents {
+  Contents {
+    tons: @tons + tons,
+    iron_kg: @iron_kg + tons * quality.iron,
+    impurity_kg: @impurity_kg + tons * quality.impurity,
+  }
+}
+
 pub fn contents(loads: [Load]) -> Contents {
   claim result.tons == tons_in(loads)
   claim result.iron_kg == iron_in(loads)
@@ -75,6 +84,11 @@ pub fn blend(loads: [Load]) -> Quality? {
   }
 
   if loads.is_empty() { return none }
-  total = contents(loads)
-  Quality { iron: total.iron_kg / total.tons, impurity: total.impurity_kg.ceil_div(total.tons) }
+  contents(loads).blend()
+}
+
+pub fn Contents.blend(self) -> Quality {
+  require @tons > 0
+
+  Quality { iron: @iron_kg / @tons, impurity: @impurity_kg.ceil_div(@tons) }
 }
