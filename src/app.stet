@@ -2,9 +2,10 @@
 import ./ore { Load }
 import ./pit { Ground }
 import ./shift { Move, Refusal, Shift }
+import ./trial { Source, Trial }
 
 // What came of the last key.
-pub type Notice = nothing | moved(Load) | rushed(Load) | refused(Refusal)
+pub type Notice = nothing | moved(Load) | rushed(Load) | tried(Trial) | refused(Refusal)
 
 // The two pages of the rules.
 pub type Page = basics | gambles
@@ -75,6 +76,10 @@ pub fn App.play(edit self, move: Move) {
   }
 
   if move is :send_train { @screen = :receipt(0) }
+}
+
+pub fn App.try_load(edit self, source: Source) {
+  @notice = Notice.tried(Trial.of(@shift, source)) catch reason { Notice.refused(reason) }
 }
 
 // It asks even with no rushes left, or a number that's typed from habit would tip trucks.

@@ -8,6 +8,7 @@ import ./ore { Load, contents }
 import ./paint { faint, plain, strong }
 import ./shift { Shift, rush_fee, trucks_in_view }
 import ./train_panel
+import ./trial { Trial }
 import ./words
 import ./yard { Pile, Yard, layers_per_pile, pile_count }
 
@@ -35,7 +36,7 @@ pub fn draw(edit frame: Frame, app: App) {
   if app.screen is :rush_question(digits) {
     draw_question(edit frame, digits, app.shift)
   } else {
-    draw_status(edit frame, app)
+    draw_status(edit frame, app, contract)
   }
 }
 
@@ -137,9 +138,11 @@ fn draw_timetable(edit frame: Frame, shift: Shift) {
   }
 }
 
-fn draw_status(edit frame: Frame, app: App) {
+fn draw_status(edit frame: Frame, app: App, contract: Contract) {
   if app.notice is :refused(reason) {
     frame.put(0, status_row + 1, words.refusal(reason), Style { ..paint.bad, bold: true })
+  } else if app.notice is :tried(answer) {
+    draw_trial(edit frame, answer, contract)
   } else if app.shift.trucks_until_due() == 0 {
     frame.put(0, status_row + 1, due_prompt(app.shift.yard), Style { ..paint.doubtful, bold: true })
   } else if app.notice is :moved(load) {
@@ -157,6 +160,21 @@ fn draw_status(edit frame: Frame, app: App) {
     ("?", "help"),
     ("q", "quit"),
   ])
+}
+
+fn draw_trial(edit frame: Frame, answer: Trial, contract: Contract) {
+  (iron, impurity) = (answer.blend.iron, answer.blend.impurity)
+  var column = 0
+  for (text, style) in [
+    ("With #{answer.number}: iron ", plain),
+    (words.span(iron), paint.iron_style(iron, contract)),
+    (", impurity ", plain),
+    (words.span(impurity), paint.impurity_style(impurity, contract)),
+    (". {words.gain(answer.least_gain, answer.most_gain)}", plain),
+  ] {
+    frame.put(column, status_row + 1, text, style)
+    column += text.char_count()
+  }
 }
 
 // A number that's too long for its row scrolls, so that Backspace can be seen to work.

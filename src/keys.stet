@@ -1,6 +1,7 @@
-// The key for each move.
+// The key for each move, and for each try.
 import extra/tui { Key }
 import ./shift { Move }
+import ./trial { Source }
 import ./yard { pile_count }
 
 pub data PileKeys { tip: Char, to_train: Char, to_dump: Char }
@@ -26,3 +27,11 @@ pub fn move_keys() -> List<(Key, Move)> {
 
   all
 }
+
+// Each is the capital of the key that would load the train from there.
+pub const try_keys: List<(Key, Source)> = [
+  (:char('T'), :truck),
+  (:char('A'), :pile(0)),
+  (:char('S'), :pile(1)),
+  (:char('D'), :pile(2)),
+]

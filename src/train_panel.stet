@@ -79,12 +79,7 @@ fn draw_forecast(edit frame: Frame, row: Int, loads: [Load], lab: Lab, contract:
   draw_gauge(edit frame, row + 1, range.impurity, contract.max_impurity, toward_good: -1)
 
   (least, most) = lab.pay_range(contract, loads)
-  pay = if least == most {
-    words.dollars(least)
-  } else {
-    "{words.dollars(least)}–{words.dollars(most)}"
-  }
-
+  pay = words.dollar_span(least, most)
   frame.put(blend_column, row + 2, "{pay} for {contents(loads).tons} t as it stands", plain)
 }
 

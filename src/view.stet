@@ -77,6 +77,10 @@ fn handle_events(edit app: App) {
         if ui.is_pressed(key) { app.play(move) }
       }
 
+      for (key, source) in keys.try_keys {
+        if ui.is_pressed(key) { app.try_load(source) }
+      }
+
       if ui.is_pressed(:char('r')) { app.ask_which_load() }
       if ui.is_pressed(:char('?')) { app.screen = :help(:basics) }
     }

@@ -23,6 +23,21 @@ pub fn dollars(amount: Int) -> Text {
 
 expect dollars(81_200) == "$81,200" and dollars(-300) == "-$300"
 
+pub fn dollar_span(least: Int, most: Int) -> Text {
+  if least == most { dollars(least) } else { "{dollars(least)}–{dollars(most)}" }
+}
+
+// What a try would gain, from the least to the most.
+pub fn gain(least: Int, most: Int) -> Text {
+  if least >= 0 { return "Gains {dollar_span(least, most)}." }
+  if most <= 0 { return "Loses {dollar_span(-most, -least)}." }
+  "Between {dollars(least)} and +{dollars(most)}."
+}
+
+expect gain(0, 0) == "Gains $0." and gain(0, 7623) == "Gains $0–$7,623."
+expect gain(-300, -300) == "Loses $300." and gain(-2298, 0) == "Loses $0–$2,298."
+expect gain(-300, 7623) == "Between -$300 and +$7,623."
+
 pub table refusal(reason: Refusal) -> Str {
   :shift_over     => "The shift is over."
   :train_due      => "The trucks have to wait. Press Enter to send the train."
