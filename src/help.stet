@@ -67,7 +67,7 @@ fn draw_gambles(edit frame: Frame) {
     """
   paint.heading(edit frame, 0, 2, paint.columns, "Rushing a sample")
   draw_text(edit frame, 3, rushing)
-  draw_keys(edit frame, 9, [
+  draw_keys(edit frame, 8, [
     ("r", "in the control room, ask which load, so you can type its number"),
     ("Enter", "rush that load, or the next truck if you typed nothing"),
     ("Esc", "cancel"),
@@ -79,10 +79,20 @@ fn draw_gambles(edit frame: Frame) {
     {iron}% iron and {impurity}% impurity, and is equally likely to be anywhere in
     those ranges. All else is as in the ordinary shift with the same number.
     """
-  paint.heading(edit frame, 0, 14, paint.columns, "Mixed ground")
-  draw_text(edit frame, 15, mixed_ground)
-  draw_keys(edit frame, 19, [
+  paint.heading(edit frame, 0, 12, paint.columns, "Mixed ground")
+  draw_text(edit frame, 13, mixed_ground)
+  draw_keys(edit frame, 16, [
     ("m", "switch between ordinary and mixed, until your first tip or rush"),
+  ])
+
+  trying = """
+    A try is free, and moves nothing. It gives the train's blend with that load,
+    and what you'd gain or lose after any fee, as ranges until results are in.
+    """
+  paint.heading(edit frame, 0, 18, paint.columns, "Trying a load")
+  draw_text(edit frame, 19, trying)
+  draw_keys(edit frame, 21, [
+    ("T A S D", "in the control room, try the move that t, a, s or d would make"),
   ])
 }
 
