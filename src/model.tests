@@ -176,6 +176,11 @@ pub fn Terms.rate(self, weight: Weight) -> Int {
     if weight.impurity > tenth * weight.tons { missed += 1 }
   }
 
+  @rate_for(missed)
+}
+
+// The dollars a ton for a blend that misses by this many tenths in all.
+pub fn Terms.rate_for(self, missed: Int) -> Int {
   if missed == 0 { @price } else { max(@price - 10 - 2 * missed, 0) }
 }
 

@@ -3,7 +3,7 @@
 import extra/term_ui as ui
 import extra/tui { Color, Frame, Style }
 import ./app { App }
-import ./model { Model, Terms }
+import ./model { Model, Terms, Weight, weigh }
 import ./ore { Load }
 import ./pit { Ground }
 import ./shift { Move, Shift }
@@ -95,9 +95,12 @@ pub data Range { low: Int, high: Int }
 
 pub fn exactly(tenths: Int) -> Range { Range { low: tenths, high: tenths } }
 
-// Reads "61.3", "58–63" or "58.2–63.0".
 pub fn Screen.range(self, column: Int, row: Int, width: Int) -> Range? {
-  text = @text(column, row, width)
+  read_range(@text(column, row, width))
+}
+
+// Reads "61.3", "58–63" or "58.2–63.0".
+pub fn read_range(text: Str) -> Range? {
   (low, high) = text.cut_text("–")
   Range { low: try read_tenths(low), high: try read_tenths(high else low) }
 }
@@ -125,6 +128,20 @@ pub fn known(model: Model, load: Load) -> Grades {
     iron: Range { low: load.estimate.iron.low, high: load.estimate.iron.high },
     impurity: Range { low: load.estimate.impurity.low, high: load.estimate.impurity.high },
   }
+}
+
+// What some loads would weigh at the worst and at the best that's known of them.
+pub fn extremes(model: Model, loads: [Load]) -> (Weight, Weight) {
+  var worst = Weight { tons: weigh(loads).tons }, best = Weight { tons: weigh(loads).tons }
+  for load in loads {
+    grades = known(model, load)
+    worst.iron += load.tons * grades.iron.low
+    worst.impurity += load.tons * grades.impurity.high
+    best.iron += load.tons * grades.iron.high
+    best.impurity += load.tons * grades.impurity.low
+  }
+
+  (worst, best)
 }
 
 // As the help says, green meets the contract, yellow might, and red doesn't.

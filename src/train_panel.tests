@@ -1,10 +1,12 @@
 // After every key of a whole shift, the train has to show just what the model says.
 import extra/tui { Color }
-import ./model { Model, Weight, random_moves, weigh }
+import ./model { Model, random_moves, weigh }
 import ./pit { Ground }
 import ./players { Player }
 import ./samples
-import ./screens { Field, Grades, Range, Screen, known, money, percent, watch_control_room }
+import ./screens {
+  Field, Grades, Range, Screen, extremes, known, money, percent, watch_control_room,
+}
 import ./shift { Move }
 
 fn expect_train(screen: Screen, model: Model) {
@@ -34,15 +36,7 @@ fn expect_train(screen: Screen, model: Model) {
 
 fn expect_forecast(screen: Screen, model: Model, loads: [Load]) {
   (terms, truth) = (model.terms(), weigh(loads))
-  var worst = Weight { tons: truth.tons }, best = Weight { tons: truth.tons }
-  for load in loads {
-    grades = known(model, load)
-    worst.iron += load.tons * grades.iron.low
-    worst.impurity += load.tons * grades.impurity.high
-    best.iron += load.tons * grades.iron.high
-    best.impurity += load.tons * grades.impurity.low
-  }
-
+  (worst, best) = extremes(model, loads)
   iron = Range { low: worst.iron_grade(), high: best.iron_grade() }
   impurity = Range { low: best.impurity_grade(), high: worst.impurity_grade() }
   screen.expect_grades(

@@ -37,6 +37,8 @@ fn main() {
     wait_for(terminal, edit screen, "Rush which load?")
     terminal.add("\r".bytes)
     wait_for(terminal, edit screen, "#{12 * train - 11} was rushed")
+    terminal.add("T".bytes)
+    wait_for(terminal, edit screen, "With #{12 * train - 11}: iron")
     terminal.add("tttt112twt2wazsx\r".bytes)
     wait_for(terminal, edit screen, "Train {train} is away")
   }
