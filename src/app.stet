@@ -1,7 +1,7 @@
 // The state of the interface. This module knows nothing about the screen or the keys.
 import ./ore { Load }
 import ./pit { Ground }
-import ./shift { Move, Refusal, Shift }
+import ./shift { Move, Refusal, Shift, after_move }
 import ./trial { Source, Trial }
 
 // What came of the last key.
@@ -32,13 +32,6 @@ pub fn App.new(seed: Int, ground: Ground) -> App {
 
 // Short enough to tell to a friend.
 pub fn random_seed() -> Int { 1 + Random.below(99_999) }
-
-// This is for claims, which can't call a method that edits.
-fn after_move(shift: Shift, move: Move) -> Shift {
-  var after = copy shift
-  after.play(move) catch _ {}
-  after
-}
 
 pub fn App.play(edit self, move: Move) {
   claim never panics
@@ -79,6 +72,16 @@ pub fn App.play(edit self, move: Move) {
 }
 
 pub fn App.try_load(edit self, source: Source) {
+  // A try changes nothing but the notice.
+  claim self == App { ..old self, notice: @notice }
+
+  // That gives the reason that the move would be refused for, or else the answer.
+  claim if @shift.refusal(source.move()) is some(reason) {
+    @notice == :refused(reason)
+  } else {
+    Trial.of(@shift, source) returns answer and @notice == :tried(answer)
+  }
+
   @notice = Notice.tried(Trial.of(@shift, source)) catch reason { Notice.refused(reason) }
 }
 

@@ -2,12 +2,13 @@
 part lab_proofs
 
 import ./contract { Contract }
+import ./gain { gain_between, is_between, pay_is_by_weight, true_gain }
 import ./ore {
-  Contents, Estimate, Grade, Load, Quality, Span, Tons, blend, contents, impurity_in, iron_in,
+  Contents, Estimate, Grade, Load, Quality, Span, blend, contents, impurity_in, iron_in,
   lies_within, tons_in,
 }
 import ./shift { Move, Rush, Shift }
-import ./yard { Wagons }
+import ./yard { Wagons, wagons_per_train }
 
 // A load's result arrives once this many more trucks have tipped.
 pub const delay = 4
@@ -122,56 +123,40 @@ pub fn Lab.pay_range(self, contract: Contract, loads: [Load]) -> (Size, Size) {
 
 // The least and the most that one more load could add to the pay of a train with these loads.
 pub fn Lab.gain_range(self, contract: Contract, loads: [Load], added: Load) -> (Int, Int) {
+  require loads.size < wagons_per_train
+
+  claim if contract.pay(loads) returns before and contract.pay(loads + [added]) returns after {
+    result.0 <= after - before <= result.1
+  }
+
+  claim if @has_result(added) and every load in loads { @has_result(load) } { result.0 == result.1 }
+
   if loads.is_empty() { return @pay_range(contract, [added]) }
   worst = @supposing(loads, known => known.worst())
   best = @supposing(loads, known => known.best())
+  prove 0 <= tons_in(loads) <= 120 * loads.size
+  prove 0 <= iron_in(loads) <= 1000 * tons_in(loads)
+    and 0 <= impurity_in(loads) <= 1000 * tons_in(loads)
+  spec real = Contents {
+    tons: tons_in(loads),
+    iron_kg: iron_in(loads),
+    impurity_kg: impurity_in(loads),
+  }
+
+  prove worst.iron_kg <= iron_in(loads) <= best.iron_kg
+  prove best.impurity_kg <= impurity_in(loads) <= worst.impurity_kg
+  prove tons_in(loads + [added]) == tons_in(loads) + added.tons
+  prove iron_in(loads + [added]) == iron_in(loads) + added.tons * added.truth.iron
+  prove impurity_in(loads + [added]) == impurity_in(loads) + added.tons * added.truth.impurity
+  proof pay_is_by_weight(contract, loads)
+  proof pay_is_by_weight(contract, loads + [added])
+  prove if contract.pay(loads) returns before and contract.pay(loads + [added]) returns after {
+    after - before == true_gain(contract, real, added.tons, added.truth)
+  }
+
+  prove is_between(real, worst, best)
+  prove if every load in loads { @has_result(load) } { worst == best }
   gain_between(contract, worst, best, added.tons, @reading(added))
-}
-
-// The same, for a train that holds anything from `worst` to `best`. It holds the same ore with the
-// load as without it, so subtracting one range of pay from another would be far too wide. And the
-// gain jumps wherever a blend crosses a limit, so this tries every blend that the train could have.
-fn gain_between(
-  contract: Contract,
-  worst: Contents,
-  best: Contents,
-  added_tons: Tons,
-  added: Estimate,
-) -> (Int, Int) {
-  var least = Int.max_value(), most = Int.min_value()
-  for iron in worst.blend().iron..=best.blend().iron {
-    for impurity in best.blend().impurity..=worst.blend().impurity {
-      mixed = Quality { iron, impurity }
-      (poorest, richest) = with_blend(mixed, worst, best)
-      pay = worst.tons * contract.rate(mixed)
-      least = min(least, pay_for(contract, poorest.plus(added_tons, added.worst())) - pay)
-      most = max(most, pay_for(contract, richest.plus(added_tons, added.best())) - pay)
-    }
-  }
-
-  (least, most)
-}
-
-// Of the contents from `worst` to `best`, the poorest and the richest that round to this blend.
-fn with_blend(mixed: Quality, worst: Contents, best: Contents) -> (Contents, Contents) {
-  tons = worst.tons
-  poorest = Contents {
-    tons,
-    iron_kg: max(mixed.iron * tons, worst.iron_kg),
-    impurity_kg: min(mixed.impurity * tons, worst.impurity_kg),
-  }
-
-  richest = Contents {
-    tons,
-    iron_kg: min((mixed.iron + 1) * tons - 1, best.iron_kg),
-    impurity_kg: max((mixed.impurity - 1) * tons + 1, best.impurity_kg),
-  }
-
-  (poorest, richest)
-}
-
-fn pay_for(contract: Contract, train: Contents) -> Size {
-  train.tons * contract.rate(train.blend())
 }
 
 // What the rest of a train needs, to meet one of its contract's two limits.

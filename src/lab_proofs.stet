@@ -115,6 +115,31 @@ pub proof fn no_result_leaks_early(
   sums_agree(loads, twins, load => load.tons * lab.reading(load).middle().impurity)
 }
 
+// Nor does what it says that one more load would gain.
+pub proof fn no_gain_leaks_a_result(
+  lab: Lab,
+  contract: Contract,
+  loads: [Load],
+  twins: [Load],
+  added: Load,
+  twin: Load,
+) {
+  require loads.size == twins.size < wagons_per_train and look_alike(lab, added, twin)
+  require every at in 0..loads.size { look_alike(lab, loads[at], twins[at]) }
+
+  claim if lab.gain_range(contract, loads, added) returns gains
+      and lab.gain_range(contract, twins, twin) returns same {
+    gains == same
+  }
+
+  no_result_leaks_early(lab, contract, [added], [twin], 0)
+  sums_agree(loads, twins, load => Int(load.tons))
+  sums_agree(loads, twins, load => load.tons * lab.reading(load).iron.low)
+  sums_agree(loads, twins, load => load.tons * lab.reading(load).iron.high)
+  sums_agree(loads, twins, load => load.tons * lab.reading(load).impurity.low)
+  sums_agree(loads, twins, load => load.tons * lab.reading(load).impurity.high)
+}
+
 proof fn sums_agree(loads: [Load], twins: [Load], amount: fn(Load) -> Int) {
   require loads.size == twins.size
   require every at in 0..loads.size { amount(loads[at]) == amount(twins[at]) }

@@ -255,6 +255,13 @@ pub proof fn the_player_is_never_stuck(shift: Shift) {
   claim shift.is_over() or shift.refusal(:tip(:dump)) is none or shift.refusal(:send_train) is none
 }
 
+// This is for claims, which can't call a method that edits.
+pub fn after_move(shift: Shift, move: Move) -> Shift {
+  var after = copy shift
+  after.play(move) catch _ {}
+  after
+}
+
 // The loads that are aboard after these moves, or as the train leaves if one of them sends it. This
 // is for claims, which can't call a method that edits.
 pub fn Shift.train_after(self, moves: [Move]) -> List<Load> {
