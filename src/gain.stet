@@ -38,13 +38,6 @@ pub fn gain_between(
   }
 
   for iron in poor.iron..rich.iron + 1 {
-    invariant if is_exact { least == first and most == first }
-    invariant every real: Contents, truth: Quality {
-      if is_between(real, worst, best) and lies_within(truth, added) and iron_of(real) < iron {
-        least <= true_gain(contract, real, added_tons, truth) <= most
-      }
-    }
-
     for impurity in rich.impurity..poor.impurity + 1 {
       invariant if is_exact { least == first and most == first }
       invariant every real: Contents, truth: Quality {
@@ -153,7 +146,6 @@ pub proof fn pay_is_by_weight(contract: Contract, loads: [Load]) {
   }
 
   if blend(loads) returns some(mixed) {
-    prove tons_in(loads) > 0
     prove mixed.iron == iron_in(loads) / tons_in(loads)
     prove mixed.impurity == impurity_in(loads).ceil_div(tons_in(loads))
   }
@@ -199,9 +191,6 @@ proof fn richer_pays_no_less(
   (least_iron, most_iron) = (poor.iron_kg + tons * worse.iron, rich.iron_kg + tons * better.iron)
   (most_impurity, least_impurity) =
     (poor.impurity_kg + tons * worse.impurity, rich.impurity_kg + tons * better.impurity)
-  prove least_iron <= most_iron and least_impurity <= most_impurity
-  prove least_iron / total <= most_iron / total
-  prove least_impurity.ceil_div(total) <= most_impurity.ceil_div(total)
   prove rate_by_grade(contract, least_iron / total, most_impurity.ceil_div(total))
     <= rate_by_grade(contract, most_iron / total, least_impurity.ceil_div(total))
 }
