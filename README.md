@@ -17,6 +17,7 @@ really in them.
 | `w` | tips it on the waste dump |
 | `a` `s` `d` | loads the top layer of pile 1, 2 or 3 into the train, for $3 a ton |
 | `z` `x` `c` | takes that layer to the dump, for the same fee |
+| `T` `A` `S` `D` | tries the move that the small letter would make, without making it |
 | Enter | sends the train, once it's due |
 | `r` | asks which load to rush through the lab, for $500 |
 | `?` | shows the rules, from the control room, and Space turns their page |
@@ -39,7 +40,19 @@ ranges. The rest is as in that seed's ordinary shift.
 A rush gives one load's result at once, and takes no time. You get six a shift, in either ground.
 After `r`, type the load's number and press Enter, or press Enter alone for the next truck. Backspace
 corrects, and Esc cancels. The load has to be without a result, and be one of the four trucks in view,
-on the train or on a pile, even buried. A refusal costs nothing.
+on the train or on a pile, even buried. A refusal costs nothing. With no rushes left, `r` still asks,
+says that there are none, and refuses any answer.
+
+A try says what one more load would do for the train:
+
+    With #3: iron 64.4, impurity 5.8. Gains $7,623.
+
+The gain is what the train would pay with that load, less what it would pay as it stands, less any
+loader's fee. Tries are free and unlimited, and don't begin the shift. One is refused just when its move
+would be. The answer stays until the next move, try or rush, even when the train is due. A try knows no
+more than you do, so until that load and those aboard all have their results, it gives ranges:
+
+    With #6: iron 61.7–65.9, impurity 4.8–7.5. Between -$3,150 and +$8,400.
 
 ## What's proved
 These hold for any seed, either ground and any moves. A rush is one of the moves.
@@ -54,12 +67,17 @@ These hold for any seed, either ground and any moves. A rush is one of the moves
 - A rush makes the lab give the exact truth of that load, which had no result, and leaves what it gives
   for every other load as it was. It moves and changes no ore, and delays no other result.
 - The lab's bill is $500 for each rush. No load is rushed twice, and no more than six in a shift.
+- A try changes nothing but the notice. It's refused just when its move would be, for the same reason.
+- A try names the load that its move would add. If that move is made and the train leaves with nothing
+  more, the receipt's blend is within the try's ranges. So is the gain: what the move and the train add
+  to the earnings, less what the train would have paid without the load. The ranges are single figures
+  once that load and those aboard have their results.
 - Switching the ground does nothing once a truck has tipped or a sample has been rushed.
 - A train's true blend, to a tenth of a percent, and its pay are within the ranges that are forecast.
   Their ends are those of the worst and the best ore that the lab's ranges allow, so they meet once
   every result is in.
-- Nothing that the lab says of a load or a train, including its advice, depends on a result that's
-  neither due nor rushed.
+- Nothing that the lab says of a load or a train, including its advice and what one more load would
+  gain, depends on a result that's neither due nor rushed.
 - The count of wagons that can still be filled is exact. No moves put more loads on the train, and
   there are moves that put that many on.
 - When the advice for that count says that the rest can't fix a train's iron or impurity, or that any
@@ -77,8 +95,8 @@ These hold for any seed, either ground and any moves. A rush is one of the moves
 The proofs stop short of the keys and of all drawing. Apart from the lab's bill, they use the program's
 own constants, so they don't say that the loader's fee is $3, the delay four trucks or the view four
 trucks long. Nor do they rule out a panic in digging a shift, in working out a blend, a forecast, the
-advice or a pay, or in drawing. Sums and indexes there are checked as the game runs, and a panic during
-play undoes just that key.
+advice, a pay or a try, or in drawing. Sums and indexes there are checked as the game runs, and a panic
+during play undoes just that key.
 
 ## What's only tested
 - The figures: the prices, the penalties, the fee, the lab's delay, the timetable and the room in a
@@ -90,9 +108,13 @@ play undoes just that key.
   cover the status line. A script plays a whole shift in the built program.
 - The rush question: that the number that's typed is the one that's rushed, and that no key moves ore
   while it's open. The order of the lab's list is compared with the model's.
+- That each capital tries its own letter's move, and that the status line shows the answer. All four are
+  tried after every move of whole shifts, and compared with the model.
+- That a range of gains is no wider than it has to be, if the wagons could hold any number of kilograms
+  within their ranges. Grades come in tenths, so an end can be a little beyond what any ore would give.
 - When `q` asks first. It's tried after every key of whole shifts.
-- That the screens ask the lab, and so give no result away early. A receipt and the earnings do
-  reflect a departed train's true blend.
+- That the screens and the tries ask the lab, and so give no result away early. A receipt and the
+  earnings do reflect a departed train's true blend.
 - That the screen's advice counts the wagons that can still be filled, and is blank if there are none.
 - That the grade that's advised is just enough, if each load is in the middle of its range and every
   wagon that can be filled gets 100 tons. If no grade would be enough, a fix is called a long shot,
