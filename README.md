@@ -108,8 +108,8 @@ during play undoes just that key.
   cover the status line. A script plays a whole shift in the built program.
 - The rush question: that the number that's typed is the one that's rushed, and that no key moves ore
   while it's open. The order of the lab's list is compared with the model's.
-- That each capital tries its own letter's move, and that the status line shows the answer. All four are
-  tried after every move of whole shifts, and compared with the model.
+- That each capital tries its own letter's move, and that the status line shows the answer. One of the
+  four is tried before every move of whole shifts, and compared with the model.
 - That a range of gains is no wider than it has to be, if the wagons could hold any number of kilograms
   within their ranges. Grades come in tenths, so an end can be a little beyond what any ore would give.
 - When `q` asks first. It's tried after every key of whole shifts.

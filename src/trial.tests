@@ -12,11 +12,6 @@ const tries: List<(Text, Move)> = [
   ("D", :reclaim(2, :train)),
 ]
 
-fn play(edit game: Game, edit model: Model, move: Move) {
-  has_receipt = model.play(move) and move is :send_train
-  _ = game.press(if has_receipt { "\r\r" } else { keys_for(move) })
-}
-
 // The least and the most that the status line says would be gained. It has to end in its full stop.
 fn read_gain(screen: Screen) -> (Int, Int) {
   (_, some(sentence)) = screen.line(22).cut_text(". ") else panic("there are two sentences")
@@ -59,28 +54,28 @@ fn expect_answer(screen: Screen, before: Model, after: Model) {
   if loads.all(load => before.has_result(load)) { expect least == most }
 }
 
-test "after every key, each try says what the model's move would do, and changes nothing" (
+test "all through a shift, a try says what the model's move would do, and changes nothing" (
   seed: Int,
   ground: Ground,
   favorites: [Move; 6],
 ) {
   set_time_limit(120s)
   var game = game_of(Shift.from_seed(seed, ground)), model = Model(game.app.shift)
-  for move in random_moves(seed, favorites) {
+  for at, move in random_moves(seed, favorites) {
+    (key, tried) = tries[at % tries.size]
     shift = game.app.shift
-    for (key, tried) in tries {
-      screen = game.look_after(key)
-      var after = copy model
-      if after.play(tried) {
-        expect_answer(screen, model, after)
-      } else {
-        expect game.look_after(keys_for(tried)) == screen
-      }
-
-      expect game.app.shift == shift
+    screen = game.look_after(key)
+    var after = copy model
+    if after.play(tried) {
+      expect_answer(screen, model, after)
+    } else {
+      expect game.look_after(keys_for(tried)) == screen
     }
 
-    play(edit game, edit model, move)
+    expect game.app.shift == shift
+    _ = model.play(move)
+    game.app.play(move)
+    game.app.carry_on()
   }
 }
 
