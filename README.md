@@ -64,20 +64,22 @@ These hold for any seed, either ground and any moves. A rush is one of the moves
 - The loader charges its fee for each ton of the layer that it lifts, and for nothing else.
 - A load's true quality is within the range that the lab gives for it. That range is the truck's
   estimate until the result is due or rushed, and exact from then on.
-- A rush makes the lab give the exact truth of that load, which had no result, and leaves what it gives
-  for every other load as it was. It moves and changes no ore, and delays no other result.
+- A rush gives the exact truth about one load that had no result, and nothing about any other. It moves
+  and changes no ore, and delays no other result.
 - The lab's bill is $500 for each rush. No load is rushed twice, and no more than six in a shift.
-- A try changes nothing but the notice. It's refused just when its move would be, for the same reason.
-- A try names the load that its move would add. If that move is made and the train leaves with nothing
-  more, the receipt's blend is within the try's ranges. So is the gain: what the move and the train add
-  to the earnings, less what the train would have paid without the load. The ranges are single figures
-  once that load and those aboard have their results.
+- A try changes nothing but the status line. It's refused just when its move would be, for the same
+  reason.
+- A try names the load that its move would add. If you make that move and the train leaves with nothing
+  more, the receipt's blend and your gain are within the try's ranges. Those are single figures once
+  that load and the loads aboard have their results. Until then, the width of the gain's range is only
+  tested.
 - Switching the ground does nothing once a truck has tipped or a sample has been rushed.
 - A train's true blend, to a tenth of a percent, and its pay are within the ranges that are forecast.
-  Their ends are those of the worst and the best ore that the lab's ranges allow, so they meet once
+  Each range runs from the worst to the best ore that could be aboard, so it's a single figure once
   every result is in.
-- Nothing that the lab says of a load or a train, including its advice and what one more load would
-  gain, depends on a result that's neither due nor rushed.
+- A result that's neither due nor rushed has no effect on a load's range, a train's forecast or the
+  advice. The same is proved of the lab's sum for what one more load would gain, but it's only tested
+  that a try uses that sum.
 - The count of wagons that can still be filled is exact. No moves put more loads on the train, and
   there are moves that put that many on.
 - When the advice for that count says that the rest can't fix a train's iron or impurity, or that any
@@ -89,8 +91,8 @@ These hold for any seed, either ground and any moves. A rush is one of the moves
   sum earns the highest rank whose threshold it meets.
 - A move is refused just when the rules forbid it, for a reason that's true, and then the shift is
   unchanged. There's always a move until the shift is over, and each one brings the end nearer.
-- Making a move never panics. The notice that it leaves has the load that moved or was rushed, or the
-  reason for the refusal, and each train that leaves opens a receipt.
+- Making a move never panics. It gives the status line the right load, or the real reason for a
+  refusal. Each train that leaves opens a receipt.
 
 The proofs stop short of the keys and of all drawing. Apart from the lab's bill, they use the program's
 own constants, so they don't say that the loader's fee is $3, the delay four trucks or the view four
@@ -110,8 +112,9 @@ during play undoes just that key.
   while it's open. The order of the lab's list is compared with the model's.
 - That each capital tries its own letter's move, and that the status line shows the answer. One of the
   four is tried before every move of whole shifts, and compared with the model.
-- That a range of gains is no wider than it has to be, if the wagons could hold any number of kilograms
-  within their ranges. Grades come in tenths, so an end can be a little beyond what any ore would give.
+- The width of a try's range of gains. It allows for grades between the tenths, which no load has. So
+  an end can be beyond what any ore would give, occasionally by more than $1,000, and it can show a small
+  loss that can't happen.
 - When `q` asks first. It's tried after every key of whole shifts.
 - That the screens and the tries ask the lab, and so give no result away early. A receipt and the
   earnings do reflect a departed train's true blend.
