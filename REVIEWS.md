@@ -28,3 +28,32 @@ README.md or NOTES.md allows each of these, but each could cost a player somethi
    - Seed 35, `twttttttww2T` says "Between -$8,630 and +$17,992." No ore in the ranges loses more than
      $6,980.
    - Seed 19, `tt3wtwtttwdw3D` says "Between -$119 and +$17,541." Any ore in the ranges gains at least $47.
+
+## 2027-01-07, at 4a93405: no bug found
+This looked where the review above didn't, again in the built program.
+- 200 whole shifts (seeds 101 to 200, in both grounds), with play that favors the piles, the train, the
+  dump or a mix. On 65,374 screens, a new model matched the gauges, the advice, the lab's list, the later
+  trains, the status line, and each load's figures and colors. So did the receipts, 227 of them for empty
+  trains, and each report's trains and rank. Opening the rules or either question on the way changed nothing.
+- The pit in those seeds. Each truth is in its range, and they're spread evenly. Each mixed shift has its
+  ordinary shift's weights, contracts and other 48 loads. A random shift's number digs it again.
+- Resizing on every screen and under both questions, with keys typed while it was too small.
+- Ctrl-Z, `bg` and `fg` at the rush question, a closed terminal, SIGHUP, SIGINT and SIGQUIT. Input or
+  output that's redirected, and the program piped into itself.
+- Keypad, rxvt and Linux console keys, mouse reports, a terminal's replies and CR LF. NO_COLOR, and other
+  values of TERM and LANG.
+- 30,000 tries in mixed ground took under half a millisecond each, in 3 MB. It uses no CPU while it waits.
+
+### For the owner to decide
+README.md allows both of these, since it calls the advice's grade a guide, but the rules screen doesn't
+say so. The two questions above are still open.
+
+1. **Should the advice's grade be safe to follow?** It supposes loads of 100 tons, even when the only load
+   left is on show with its weight. In seed 193, `ttttt1ttwwww` leaves an on-spec train due, with one empty
+   wagon. The advice is "the rest needs ≥ 58.0" and "≤ 20.1". The only layer is #6, at exactly 58.0 and
+   1.9, but it weighs 119 tons. `a` and Enter sends the train off spec, at 60.4, and it loses $12 a ton.
+   `A` does warn of that, with "Loses $341."
+2. **Should the advice ask for ore that the pit doesn't have?** No load can have over 71% iron, but the
+   advice goes by 100%. In seed 106, `tttttt1t` gives "the rest needs ≥ 91.3", and a player may spend rich
+   ore on a train that can't be saved. Of the 13,241 screens with advice, 849 gave a grade of iron for a
+   train that no ore in the pit could bring up to its contract.
