@@ -36,6 +36,13 @@ pub fn Game.look_after(edit self, typed: Str) -> Screen {
   Screen(@render())
 }
 
+// The advice after these keys, for iron and then for impurity.
+pub fn advice_after(seed: Int, typed: Str) -> (Text, Text) {
+  var game = game_of(Shift.from_seed(seed))
+  screen = game.look_after(typed)
+  (screen.text(55, 11, 25), screen.text(55, 12, 25))
+}
+
 // As README.md lists them.
 pub fn keys_for(move: Move) -> Text {
   match move {

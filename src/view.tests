@@ -5,7 +5,7 @@ import ./ore { Load }
 import ./pit { Ground }
 import ./players { Player }
 import ./samples { load, numbers }
-import ./screens { Game, game_of, seventh_shift }
+import ./screens { Game, advice_after, game_of, seventh_shift }
 import ./shift { Move, Shift }
 
 // Two trains. Load n weighs 80 + n tons, and has 60.1 + n/2 iron and 4.5 impurity.
@@ -145,13 +145,6 @@ test "the advice doesn't write off a train that the next truck saves" {
   screen = game.press("ttttttttwwww\r\r".repeat(3) + "ttttttt")
   expect not screen.contains("can't fix it") and screen.contains("a fix is a long shot")
   expect game.press("twwww\r").contains("On spec")
-}
-
-// For iron, and then for impurity.
-fn advice_after(seed: Int, typed: Str) -> (Text, Text) {
-  var game = game_of(Shift.from_seed(seed))
-  screen = game.look_after(typed)
-  (screen.text(55, 11, 25), screen.text(55, 12, 25))
 }
 
 test "the advice counts only the wagons that the trucks and the layers can still fill" {
