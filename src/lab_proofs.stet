@@ -1,5 +1,5 @@
 // What the lab promises, besides ranges that hold the truth: they're as narrow as the results
-// allow, and no narrower, and its advice is never sure of something that may not happen.
+// allow, and no narrower, and its advice can be relied on.
 part of lab
 
 // A range of 0 to 100% would hold the truth too.
@@ -68,6 +68,69 @@ spec fn comes_true(need: Need, is_met: Bool) -> Bool {
     :any_ore => is_met
     :grade(_) | :long_shot => true
     :past_fixing => not is_met
+  }
+}
+
+// Once every result aboard is in, a grade is safe to follow. If each wagon that's counted gets a
+// load that meets it, the train meets that limit, whatever those loads weigh.
+pub proof fn an_advised_grade_is_safe(lab: Lab, contract: Contract, loads: [Load], rest: [Load]) {
+  require every load in loads { lab.has_result(load) }
+  require rest.size <= wagons_per_train
+
+  claim if lab.advice(contract, loads, rest.size) is some(advice)
+      and advice.iron is :grade(least)
+      and every load in rest { load.truth.iron >= least } {
+    iron_in(loads + rest) >= contract.min_iron * tons_in(loads + rest)
+  }
+
+  claim if lab.advice(contract, loads, rest.size) is some(advice)
+      and advice.impurity is :grade(most)
+      and every load in rest { load.truth.impurity <= most } {
+    impurity_in(loads + rest) <= contract.max_impurity * tons_in(loads + rest)
+  }
+
+  prove weigh(lab, loads, known => known.middle().iron) == iron_in(loads)
+  prove weigh(lab, loads, known => known.middle().impurity) == impurity_in(loads)
+  prove 80 * rest.size <= tons_in(rest) <= 120 * rest.size
+
+  if lab.advice(contract, loads, rest.size) returns some(advice) {
+    if advice.iron is :grade(least) {
+      a_blend_meets_what_each_load_does(rest, least)
+      shortfall_kg = contract.min_iron * tons_in(loads) - iron_in(loads)
+      ends_decide(least - contract.min_iron, shortfall_kg, rest.size, tons_in(rest))
+    }
+
+    if advice.impurity is :grade(most) {
+      a_blend_meets_what_each_load_does(rest, most)
+      excess_kg = impurity_in(loads) - contract.max_impurity * tons_in(loads)
+      ends_decide(contract.max_impurity - most, excess_kg, rest.size, tons_in(rest))
+    }
+  }
+
+  prove tons_in(loads + rest) == tons_in(loads) + tons_in(rest)
+  prove iron_in(loads + rest) == iron_in(loads) + iron_in(rest)
+  prove impurity_in(loads + rest) == impurity_in(loads) + impurity_in(rest)
+}
+
+// A margin that's enough for the lightest loads and for the heaviest is enough for any between.
+proof fn ends_decide(margin: Int, missed_kg: Int, to_come: Int, tons: Int) {
+  require margin * 80 * to_come >= missed_kg and margin * 120 * to_come >= missed_kg
+  require 80 * to_come <= tons <= 120 * to_come
+
+  claim margin * tons >= missed_kg
+}
+
+proof fn a_blend_meets_what_each_load_does(loads: [Load], grade: Grade) {
+  claim if every load in loads { load.truth.iron >= grade } {
+    iron_in(loads) >= grade * tons_in(loads)
+  }
+
+  claim if every load in loads { load.truth.impurity <= grade } {
+    impurity_in(loads) <= grade * tons_in(loads)
+  }
+
+  if loads.size > 0 {
+    a_blend_meets_what_each_load_does(loads[..loads.size - 1], grade)
   }
 }
 

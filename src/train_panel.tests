@@ -112,13 +112,14 @@ fn advice(sign: Str, wagons: [(Int, Range)], to_come: Int, limit: Int, step: Int
   if not outcomes.has(false) { return "any ore will do" }
   if not outcomes.has(true) { return "the rest can't fix it" }
 
-  // If each load is in the middle of its range, and each one to come has 100 tons, the figure
-  // that's advised has to be just enough. This tries every grade, from the worst to the best.
+  // If each load is in the middle of its range, the figure that's advised has to be just enough for
+  // every weight that those to come could have. This tries every grade, from the worst to the best.
   likely = wagons.sum(((tons, range)) => tons * ((range.low + range.high) / 2 - limit))
+  weights = List.filled_by(40 * to_come + 1, extra => 80 * to_come + extra)
   worst = if step > 0 { 0 } else { 1000 }
   for better_by in 0..=1000 {
     grade = worst + step * better_by
-    if (likely + to_come * 100 * (grade - limit)) * step >= 0 {
+    if weights.all(tons => (likely + tons * (grade - limit)) * step >= 0) {
       return "the rest needs {sign} {percent(grade)}"
     }
   }
