@@ -27,6 +27,8 @@
     begin. It's refused just when its move would be, in the same words.
 12. **A try never misleads me.** If I make that move and the train leaves with nothing more, the receipt
     and my earnings bear it out: they match its figures, or lie within its ranges.
+13. **Once every result aboard is in, the advised grade is safe.** If I fill every wagon that's counted
+    with loads that each meet it, the train meets that limit, whatever they weigh.
 
 All of these hold in mixed ground too.
 

@@ -31,8 +31,11 @@ misses by, down to nothing. Spare iron earns nothing, so save rich ore for the f
 The advice beside the gauges says what the rest of the train needs. It counts only the wagons that
 can still be filled. That's the lesser of the empty wagons, and the trucks still to be tipped before
 the train is due plus all the layers on the piles, buried or not. If that's none, there's no advice.
-The grade is only a guide: it supposes that every one of those wagons will be filled, though you may
-not want every layer.
+
+The advised grade is the least iron, or the most impurity, that's enough whatever the loads to come
+weigh, from 80 to 120 tons each. It doesn't go by the weights on show. It supposes that every wagon
+that's counted is filled, though you may not want every layer, and that a load aboard with no result is
+in the middle of its range. A load that misses the grade may still do, as a try will show.
 
 In mixed ground, every third truck shows 52–70 iron and 1–9 impurity, and could be anywhere in those
 ranges. The rest is as in that seed's ordinary shift.
@@ -84,6 +87,8 @@ These hold for any seed, either ground and any moves. A rush is one of the moves
   there are moves that put that many on.
 - When the advice for that count says that the rest can't fix a train's iron or impurity, or that any
   ore will do, it's right, whatever moves are then made.
+- Once every result aboard is in, an advised grade is safe. If every wagon that's counted gets a load
+  that meets it, the train meets that limit, whatever those loads weigh.
 - The loads that are paid for are just those that were shipped, each once. A train earns its full
   price just when its true contents meet its contract, and never more. A better blend never earns
   less a ton.
@@ -119,9 +124,8 @@ during play undoes just that key.
 - That the screens and the tries ask the lab, and so give no result away early. A receipt and the
   earnings do reflect a departed train's true blend.
 - That the screen's advice counts the wagons that can still be filled, and is blank if there are none.
-- That the grade that's advised is just enough, if each load is in the middle of its range and every
-  wagon that can be filled gets 100 tons. If no grade would be enough, a fix is called a long shot,
-  unless it's sure to fail.
+- That the advised grade asks for no more than it has to, and takes a load with no result to be in the
+  middle of its range. If no grade would be enough, a fix is called a long shot, unless it's sure to fail.
 - The pit's runs of ore, and that the truth is equally likely to be anywhere in a range.
 - That a mixed shift differs from the ordinary one only in every third load's ore, and that `--mixed`,
   `m`, `n` and `r` give the right kind of shift.

@@ -4,8 +4,8 @@ part lab_proofs
 import ./contract { Contract }
 import ./gain { gain_between, is_between, pay_is_by_weight, true_gain }
 import ./ore {
-  Contents, Estimate, Grade, Load, Quality, Span, blend, contents, impurity_in, iron_in,
-  lies_within, tons_in,
+  Contents, Estimate, Grade, Load, Quality, Span, blend, contents, impurity_in, iron_in, least_tons,
+  lies_within, most_tons, tons_in,
 }
 import ./shift { Move, Rush, Shift }
 import ./yard { Wagons, wagons_per_train }
@@ -162,34 +162,31 @@ pub fn Lab.gain_range(self, contract: Contract, loads: [Load], added: Load) -> (
 // What the rest of a train needs, to meet one of its contract's two limits.
 pub type Need =
   | any_ore       // The limit will be met, whatever is added.
-  | grade(Grade)  // A guide to the least iron, or the most impurity, that the rest can average.
+  | grade(Grade)  // The least iron, or the most impurity, that's enough in every load to come.
   | long_shot     // No grade is likely to be enough, but the limit may still be met.
   | past_fixing   // The limit will be missed, whatever is added.
 
 pub data Advice { iron: Need, impurity: Need }
 
-const usual_tons = 100
-const most_tons = 120
-
 // What the wagons that can still be filled need for the train to meet its contract, or none if
-// there are none. A grade is a guide: it takes the middle of each range, and supposes that each of
-// them gets a usual load. A sure answer has to hold at the far end of each range, with the heaviest
+// there are none. A grade takes the middle of each range, and supposes that each of them gets a
+// load, of any weight. A sure answer has to hold at the far end of each range, with the heaviest
 // loads to come.
 pub fn Lab.advice(self, contract: Contract, loads: [Load], fillable: Wagons) -> Advice? {
   if fillable == 0 { return none }
   worst = @supposing(loads, known => known.worst())
   likely = @supposing(loads, known => known.middle())
   best = @supposing(loads, known => known.best())
-  to_come = fillable * usual_tons
   room = fillable * most_tons
-  (usual_weight, most_weight) = (likely.tons + to_come, likely.tons + room)
+  most_weight = likely.tons + room
 
   iron: Need = if worst.iron_kg >= contract.min_iron * most_weight {
     :any_ore
   } else if best.iron_kg + 1000 * room < contract.min_iron * most_weight {
     :past_fixing
   } else {
-    guide(max((contract.min_iron * usual_weight - likely.iron_kg).ceil_div(to_come), 0))
+    shortfall_kg = contract.min_iron * likely.tons - likely.iron_kg
+    guide(max(contract.min_iron + margin_to_make_up(shortfall_kg, fillable), 0))
   }
 
   impurity: Need = if worst.impurity_kg + 1000 * room <= contract.max_impurity * most_weight {
@@ -197,10 +194,24 @@ pub fn Lab.advice(self, contract: Contract, loads: [Load], fillable: Wagons) -> 
   } else if best.impurity_kg > contract.max_impurity * most_weight {
     :past_fixing
   } else {
-    guide(min((contract.max_impurity * usual_weight - likely.impurity_kg).floor_div(to_come), 1000))
+    excess_kg = likely.impurity_kg - contract.max_impurity * likely.tons
+    guide(min(contract.max_impurity - margin_to_make_up(excess_kg, fillable), 1000))
   }
 
   Advice { iron, impurity }
+}
+
+// The tenths by which each load to come has to beat a limit, whatever it weighs, if those aboard
+// miss it by this many kilograms. If they have some to spare, that's negative. Light loads do the
+// least to make up a miss, and heavy ones the most to use up what's spare.
+fn margin_to_make_up(missed_kg: Int, to_come: Wagons) -> Int {
+  require to_come > 0
+
+  // It's enough for every weight that they could come to, and a tenth less isn't.
+  claim every tons in 80 * to_come..=120 * to_come { result * tons >= missed_kg }
+  claim (result - 1) * 80 * to_come < missed_kg or (result - 1) * 120 * to_come < missed_kg
+
+  missed_kg.ceil_div(to_come * if missed_kg > 0 { least_tons } else { most_tons })
 }
 
 // What these loads would hold, if each had this quality from the range that's shown for it.

@@ -96,8 +96,8 @@ fn advice_for(wagons: Size, iron: Int, impurity: Int) -> Advice? {
 
 test "the advice is what would bring the train to its contract" {
   expect advice_for(0, 0, 0) == Advice { iron: :grade(620), impurity: :grade(50) }
-  expect advice_for(6, 610, 40) == Advice { iron: :grade(650), impurity: :grade(80) }
-  expect advice_for(7, 630, 70) == Advice { iron: :grade(550), impurity: :past_fixing }
+  expect advice_for(6, 610, 40) == Advice { iron: :grade(658), impurity: :grade(75) }
+  expect advice_for(7, 630, 70) == Advice { iron: :grade(562), impurity: :past_fixing }
   expect advice_for(8, 620, 50) is none
 }
 
@@ -116,15 +116,20 @@ test "the advice is sure just when the heaviest load of any ore couldn't prove i
   for (iron, need) in [
     (554, Need.past_fixing),
     (555, Need.long_shot),
-    (565, Need.long_shot),
-    (566, Need.grade(998)),
-    (726, Need.grade(0)),
+    (576, Need.long_shot),
+    (577, Need.grade(997)),
+    (726, Need.grade(2)),
     (727, Need.any_ore),
   ] {
     expect advice_with_one_to_go(7, iron, 40).iron == need
   }
 
-  for (impurity, need) in [(57, Need.grade(1)), (58, Need.long_shot), (59, Need.past_fixing)] {
+  for (impurity, need) in [
+    (55, Need.grade(6)),
+    (56, Need.long_shot),
+    (58, Need.long_shot),
+    (59, Need.past_fixing),
+  ] {
     expect advice_with_one_to_go(7, 620, impurity).impurity == need
   }
 }

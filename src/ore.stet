@@ -4,7 +4,9 @@
 pub type Grade = Int where 0 <= it <= 1000
 
 // What one truck can carry.
-pub type Tons = Int where 80 <= it <= 120
+pub const least_tons = 80
+pub const most_tons = 120
+pub type Tons = Int where least_tons <= it <= most_tons
 
 pub data Quality { iron: Grade, impurity: Grade }
 

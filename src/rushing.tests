@@ -54,8 +54,8 @@ test "a rushed wagon narrows the forecast, the pay and the advice" {
   after = screen_after("wwtttr5\r")
   expect after.text(19, 11, 11) == "61.6–64.4" and after.text(19, 12, 11) == "4.5–6.2"
   expect after.text(19, 13, 61).starts_with("$22,400 for")
-  expect after.text(55, 11, 25) == "the rest needs ≥ 59.1"
-  expect after.text(55, 12, 25) == "the rest needs ≤ 7.1"
+  expect after.text(55, 11, 25) == "the rest needs ≥ 59.3"
+  expect after.text(55, 12, 25) == "the rest needs ≤ 7.0"
 }
 
 test "a rushed result goes to the top of the lab's list, and doesn't come again" {

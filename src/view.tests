@@ -148,15 +148,15 @@ test "the advice doesn't write off a train that the next truck saves" {
 }
 
 test "the advice counts only the wagons that the trucks and the layers can still fill" {
-  expect advice_after(7, "w1wttttt") == ("the rest needs ≥ 52.9", "the rest needs ≤ 4.9")
-  expect advice_after(7, "w1wtttttwww") == ("the rest needs ≥ 48.8", "the rest needs ≤ 4.3")
-  expect advice_after(7, "w1wtttttwwww") == ("the rest needs ≥ 34.6", "the rest needs ≤ 1.3")
+  expect advice_after(7, "w1wttttt") == ("the rest needs ≥ 54.2", "the rest needs ≤ 4.5")
+  expect advice_after(7, "w1wtttttwww") == ("the rest needs ≥ 50.8", "the rest needs ≤ 3.7")
+  expect advice_after(7, "w1wtttttwwww") == ("the rest needs ≥ 38.9", "the rest needs ≤ 0.0")
   expect advice_after(2, "wwwwttttwww") == ("a fix is a long shot", "the rest can't fix it")
 }
 
 test "the advice counts a layer, whether it's buried or not" {
   expect advice_after(7, "w1wtttttwww" + each("1", "2"))
-    == ("the rest needs ≥ 47.6", "the rest needs ≤ 3.9")
+    == ("the rest needs ≥ 49.7", "the rest needs ≤ 3.2")
 }
 
 test "there's no advice once the last layer is dumped, but there's still a forecast" {

@@ -9,8 +9,8 @@ impurity   4–7         4–7         4–7                    #14 67.1   4.5 t
 ◢O▀OO▀O▘╴▀o▀▀▀▀o▀╴▀o▀▀▀▀o▀╴▀o▀▀▀▀o▀╴▀o▀▀▀▀o▀╴▀o▀▀▀▀o▀╴▀o▀▀▀▀o▀╴▀o▀▀▀▀o▀╴▀o▀▀▀▀o▀
           67.1     68.6     70–73
           4.5      4.5      4–7
-Iron      ≥ 64.0   68.6–69.6  ············│···········▶  the rest needs ≥ 61.1
-Impurity  ≤ 4.0    4.4–5.4    ·····■■■■■■·│············  the rest needs ≤ 3.5
+Iron      ≥ 64.0   68.6–69.6  ············│···········▶  the rest needs ≥ 61.6
+Impurity  ≤ 4.0    4.4–5.4    ·····■■■■■■·│············  the rest needs ≤ 3.3
 Pays      $140/t   $29,784–$35,624 for 292 t as it stands
 ─ Pile 1 ────────── ─ Pile 2 ────────── ─ Pile 3 ────────── ─ Later trains ─────
 ········            ········            ········             This is the last.
