@@ -227,3 +227,18 @@ test "no figure or color gives away a load that wasn't rushed" (
   var game = game_of(shift), twin = game_of(Shift(dug, shift.timetable))
   expect game.look_after(typed) == twin.look_after(typed)
 }
+
+test "R asks for a rush, as r does" {
+  screen = screen_after("ttR3\r")
+  expect truck(screen, 0) == "#3 64.0 2.3" and screen.text(0, 2, 13) == "next ▶ ▗█#3"
+  expect screen.text(0, 19, 60) == "········ ········ ········"
+  expect_account(screen, "-$500", 5)
+}
+
+test "a rush that's asked for with R and refused leaves a train that's due to be topped up" {
+  var game = seventh_shift()
+  screen = game.look_after("tt1wttt2wwwwR3\r")
+  expect screen.line(22) == "That load already has its result."
+  expect screen.line(6).contains("Train 1 of 6")
+  expect game.look_after("a\r").line(0).ends_with("Earned $47,783")
+}
