@@ -242,3 +242,31 @@ test "a rush that's asked for with R and refused leaves a train that's due to be
   expect screen.line(6).contains("Train 1 of 6")
   expect game.look_after("a\r").line(0).ends_with("Earned $47,783")
 }
+
+type Digit = Int where 0 <= it <= 9
+
+test "asking for a rush never moves ore or sends a train, whether Caps Lock is on or off" (
+  seed: Int,
+  ground: Ground,
+  length: u8,
+  digits: [Digit; 2],
+) {
+  var before = Shift.from_seed(seed, ground)
+  moves = random_moves(seed, [])
+  for move in moves[..length % moves.size] {
+    before.play(move) catch _ {}
+  }
+
+  for number in ["", "{before.yard.received.size + 1}", "{digits[0]}{digits[1]}"] {
+    for ending in ["\r", "\x7f\r", "\x1b"] {
+      var small = game_of(before), capital = game_of(before)
+      (usual, with_caps_lock) =
+        (small.press("r{number}{ending}"), capital.press("R{number}{ending}"))
+      for after in [small.app.shift, capital.app.shift] {
+        expect after.yard == before.yard and after.departures == before.departures
+      }
+
+      expect with_caps_lock == usual and capital.app == small.app
+    }
+  }
+}
