@@ -29,6 +29,7 @@
     and my earnings bear it out: they match its figures, or lie within its ranges.
 13. **Once every result aboard is in, the advised grade is safe.** If I fill every wagon that's counted
     with loads that each meet it, the train meets that limit, whatever they weigh.
+14. **Asking for a rush never moves ore or sends a train,** whether Caps Lock is on or off.
 
 All of these hold in mixed ground too.
 
@@ -65,7 +66,8 @@ All of these hold in mixed ground too.
 - The ranks begin at $300,000, $380,000, $450,000 and $500,000.
 - Nothing is saved. `q` quits at once before the first truck or rush, and on the report. Ctrl-C never
   asks.
-- With Caps Lock on, `t`, `a`, `s` and `d` only try their moves, and other letters do nothing. Alt and a
-  key counts as Esc and then that key, so it makes the move or the try. At the rush question, it
-  cancels the question first.
+- With Caps Lock on, `t`, `a`, `s` and `d` only try their moves, `r` still asks for a rush in the
+  control room, and other letters do nothing. So `R` doesn't replay a shift from its report.
+- Alt and a key counts as Esc and then that key, so it makes the move or the try. At the rush question,
+  it cancels the question first.
 - A terminal that's too small takes no moves until it's made larger.

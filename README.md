@@ -19,7 +19,7 @@ really in them.
 | `z` `x` `c` | takes that layer to the dump, for the same fee |
 | `T` `A` `S` `D` | tries the move that the small letter would make, without making it |
 | Enter | sends the train, once it's due |
-| `r` | asks which load to rush through the lab, for $500 |
+| `r` or `R` | asks which load to rush through the lab, for $500 |
 | `?` | shows the rules, from the control room, and Space turns their page |
 | `m` | switches between ordinary and mixed ground, on the rules screen, until the first truck or rush |
 | `q` | quits, but asks first from the first truck or rush until the report is shown |
@@ -114,7 +114,8 @@ during play undoes just that key.
   key, on every receipt, and in the report. One picture of each screen pins its words, and examples
   cover the status line. A script plays a whole shift in the built program.
 - The rush question: that the number that's typed is the one that's rushed, and that no key moves ore
-  while it's open. The order of the lab's list is compared with the model's.
+  while it's open. `r` and `R` are both tried at random points in shifts. The order of the lab's list is
+  compared with the model's.
 - That each capital tries its own letter's move, and that the status line shows the answer. One of the
   four is tried before every move of whole shifts, and compared with the model.
 - The width of a try's range of gains. It allows for grades between the tenths, which no load has. So

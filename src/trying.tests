@@ -73,21 +73,21 @@ test "a rush or a refusal replaces the answer, but the rules and a canceled rush
   expect status_after(due_train + "A\r\r") == ""
 }
 
-test "other capitals do nothing" {
+test "other capitals do nothing, apart from R" {
   var game = seventh_shift()
   before = game.look_after(each("11wwww", "11wwwwA"))
   app = game.app
-  for key in "BCEFGHIJKLMNOPQRUVWXYZ".chars {
+  for key in "BCEFGHIJKLMNOPQUVWXYZ".chars {
     expect game.look_after("{key}") == before and game.app == app
   }
 }
 
-test "nor do these, at either question or on another screen" {
+test "nor do these or R, at either question or on another screen" {
   var game = seventh_shift()
   to_report = "wwwwww\r\r" + "wwwwwwwwwwww\r\r".repeat(5)
   before = game.look_after("123www" + each("r", "r1", "q", "?", "? ", "wwwwww\r", to_report))
   app = game.app
-  for key in ["T", "A", "S", "D"] { expect game.look_after(key) == before and game.app == app }
+  for key in ["T", "A", "S", "D", "R"] { expect game.look_after(key) == before and game.app == app }
 }
 
 test "while a result is out, for the load or for a wagon, a try gives ranges" {

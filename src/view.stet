@@ -81,7 +81,8 @@ fn handle_events(edit app: App) {
         if ui.is_pressed(key) { app.try_load(source) }
       }
 
-      if ui.is_pressed(:char('r')) { app.ask_which_load() }
+      // Tries give a reason to have Caps Lock on, and then the load's number would tip trucks.
+      if ui.is_pressed(:char('r')) or ui.is_pressed(:char('R')) { app.ask_which_load() }
       if ui.is_pressed(:char('?')) { app.screen = :help(:basics) }
     }
     :rush_question(digits) => handle_answer(edit app, digits)
