@@ -112,30 +112,39 @@ fn advice_with_one_to_go(reported: Size, iron: Int, impurity: Int) -> Advice {
   Lab { reported }.advice(:standard, loads, fillable: 1) else panic("a wagon can be filled")
 }
 
-test "the advice is sure just when the heaviest load of any ore couldn't prove it wrong" {
+test "the advice is sure just when the heaviest load of the pit's ore couldn't prove it wrong" {
   for (iron, need) in [
-    (554, Need.past_fixing),
-    (555, Need.long_shot),
-    (576, Need.long_shot),
-    (577, Need.grade(997)),
-    (726, Need.grade(2)),
-    (727, Need.any_ore),
+    (604, Need.past_fixing),
+    (605, Need.long_shot),
+    (609, Need.long_shot),
+    (610, Need.grade(708)),
+    (645, Need.grade(475)),
+    (646, Need.any_ore),
   ] {
     expect advice_with_one_to_go(7, iron, 40).iron == need
   }
 
   for (impurity, need) in [
-    (55, Need.grade(6)),
+    (38, Need.any_ore),
+    (39, Need.grade(114)),
+    (54, Need.grade(15)),
+    (55, Need.long_shot),
     (56, Need.long_shot),
-    (58, Need.long_shot),
-    (59, Need.past_fixing),
+    (57, Need.past_fixing),
   ] {
     expect advice_with_one_to_go(7, 620, impurity).impurity == need
   }
 }
 
 test "the advice isn't sure while a result could still go either way" {
-  expect advice_with_one_to_go(7, 540, 59) == Advice { iron: :past_fixing, impurity: :past_fixing }
-  expect advice_with_one_to_go(0, 540, 59) == Advice { iron: :long_shot, impurity: :long_shot }
-  expect advice_with_one_to_go(0, 727, 40).iron == :grade(0)
+  expect advice_with_one_to_go(7, 590, 59) == Advice { iron: :past_fixing, impurity: :past_fixing }
+  expect advice_with_one_to_go(0, 590, 59) == Advice { iron: :long_shot, impurity: :long_shot }
+  expect advice_with_one_to_go(7, 646, 25) == Advice { iron: :any_ore, impurity: :any_ore }
+  expect advice_with_one_to_go(0, 646, 25) == Advice { iron: :grade(470), impurity: :grade(120) }
+}
+
+test "the advice can ask for the very best ore in the pit" {
+  loads = [load(1, iron: 548, impurity: 82)]
+  advice = Lab { reported: 1 }.advice(:standard, loads, fillable: 1)
+  expect advice == Advice { iron: :grade(710), impurity: :grade(10) }
 }
