@@ -8,7 +8,8 @@
 1. **Nothing is lost or made up.** Every load that was tipped is in exactly one place: a train, a
    stockpile or the dump. The tons of ore and of iron add up. A move shifts no load but its own.
 2. **A stockpile gives back its newest layer first.**
-3. **A load never changes.** Its true quality is fixed when it's dug, wherever it goes.
+3. **A load never changes.** Its true quality is fixed when it's dug, wherever it goes. It's never
+   outside the pit's limits, which are 47.0 to 71.0 iron and 1.0 to 12.0 impurity.
 4. **The screen never lies.** The truth is within the range shown, for a load and for a train. Each
    figure and key stands by the load or the pile that it belongs to. The advice says that a train can't
    be fixed, or that any ore will do, only when that's certain, whatever moves follow. No moves can put

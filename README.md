@@ -65,6 +65,7 @@ These hold for any seed, either ground and any moves. A rush is one of the moves
   tip moves the line of trucks, and a train takes just its own loads away.
 - A stockpile gives back its top layer, and that's always its newest.
 - The loader charges its fee for each ton of the layer that it lifts, and for nothing else.
+- Every load has 47.0 to 71.0 iron, and 1.0 to 12.0 impurity.
 - A load's true quality is within the range that the lab gives for it. That range is the truck's
   estimate until the result is due or rushed, and exact from then on.
 - A rush gives the exact truth about one load that had no result, and nothing about any other. It moves

@@ -47,7 +47,7 @@ test "once every result is in, a load's gain is one figure, which can be a loss"
   expect lab.gain_range(:standard, [], load(1)) == (10_000, 10_000)
   expect lab.gain_range(:standard, [load(1)], load(2, iron: 615)) == (10_000, 10_000)
   expect lab.gain_range(:standard, [load(1)], load(2, iron: 614)) == (7600, 7600)
-  expect lab.gain_range(:standard, [load(1)], load(2, iron: 400)) == (-10_000, -10_000)
+  expect lab.gain_range(:standard, [load(1)], load(2, iron: 470)) == (-10_000, -10_000)
 }
 
 test "a load that's sure to add to the pay never shows a loss, however rough the train's range" {

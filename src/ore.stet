@@ -29,6 +29,12 @@ pub spec fn lies_within(quality: Quality, estimate: Estimate) -> Bool {
     and estimate.impurity.low <= quality.impurity <= estimate.impurity.high
 }
 
+// The worst and the best ore that the pit has, in either ground.
+pub const pit_limits = Estimate {
+  iron: Span { low: 470, high: 710 },
+  impurity: Span { low: 10, high: 120 },
+}
+
 // A load has the number of the truck that brought it, and nothing can change one once it's dug.
 pub type Load {
   pub readonly number: Size,
@@ -39,8 +45,11 @@ pub type Load {
   // The truth always lies within the truck's estimate.
   claim lies_within(@truth, @estimate)
 
+  // No load is outside the pit's limits. These figures are the owner's, and not the constant's.
+  claim 470 <= @truth.iron <= 710 and 10 <= @truth.impurity <= 120
+
 pub fn Load.new(number: Size, tons: Tons, estimate: Estimate, truth: Quality) -> Load {
-  proved require lies_within(truth, estimate)
+  proved require lies_within(truth, estimate) and lies_within(truth, pit_limits)
 
   Load { number, tons, estimate, truth }
 }

@@ -90,6 +90,13 @@ test "the truth is equally likely to be anywhere in a range, its ends included" 
   }
 }
 
+test "the pit's loads reach each of its limits" {
+  truths = many_loads().map(load => load.truth)
+  (iron, impurity) = (truths.map(truth => truth.iron), truths.map(truth => truth.impurity))
+  expect iron.min() == 470 and iron.max() == 710
+  expect impurity.min() == 10 and impurity.max() == 120
+}
+
 test "a load can weigh anything from 80 to 120 tons" {
   expect_even(many_loads().map(load => load.tons - 80), 40)
 }

@@ -140,9 +140,9 @@ test "and so does a train that's loaded with care, whose blend is close to its l
   watch_control_room(Shift.from_seed(seed), Player.planner.moves(seed), expect_train)
 }
 
-// No pit digs these, but they reach the advice's other answers.
-test "and so does a train of nearly pure iron, or of none" {
-  (iron, impurity) = each((960, 0), (0, 960))
+// No pit digs so many of these, but they reach the advice's other answers.
+test "and so does a train of the pit's very best ore, or of its worst" {
+  (iron, impurity) = each((710, 10), (470, 120))
   dug = List.filled_by(72, at => samples.load(at + 1, iron: iron, impurity: impurity))
   shift = Shift(dug, List.filled(6, Contract.standard))
   moves = List.filled(each(0, 6), Move.tip(:dump)) + List.filled(8, Move.tip(:train))

@@ -8,9 +8,9 @@ import ./samples { load, numbers }
 import ./screens { Game, advice_after, game_of, seventh_shift }
 import ./shift { Move, Shift }
 
-// Two trains. Load n weighs 80 + n tons, and has 60.1 + n/2 iron and 4.5 impurity.
+// Two trains. Load n weighs 80 + n tons, and has 4.5 impurity. Its iron is 60.1 + n/2, up to 71.0.
 fn sample_game() -> Game {
-  dug = List.filled_by(24, at => load(at + 1, tons: 81 + at, iron: 606 + 5 * at))
+  dug = List.filled_by(24, at => load(at + 1, tons: 81 + at, iron: min(606 + 5 * at, 710)))
   game_of(Shift(dug, [Contract.standard, Contract.premium]))
 }
 
@@ -211,8 +211,8 @@ test "the report accounts for every dollar, ton and kilogram" {
     "Earned                                                             $44,822",
     "Shipped               432        273,842            19,440",
     "Left on the piles     188        126,158             8,460",
-    "Dumped              1,600      1,078,720            72,000",
-    "Dug                 2,220      1,478,720            99,900",
+    "Dumped              1,600      1,076,856            72,000",
+    "Dug                 2,220      1,476,856            99,900",
     "★☆☆☆☆  Greenhorn",
   ] {
     expect report.contains(line)

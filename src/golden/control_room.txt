@@ -2,7 +2,7 @@
 ─ Trucks · 3 more before the train leaves ─────────────── ─ Lab results ────────
 next ▶  ▗█#22 102t  ▗█#23 103t  ▗█#24 104t                #17 68.6   4.5 train
         ▝O▀▀▀▀▀OO▘  ▝O▀▀▀▀▀OO▘  ▝O▀▀▀▀▀OO▘                #16 68.1   4.5 pile 3
-iron       71–74       71–74       72–75                  #15 67.6   4.5 pile 2
+iron       71–74       71–74       71–74                  #15 67.6   4.5 pile 2
 impurity   4–7         4–7         4–7                    #14 67.1   4.5 train
 ─ Train 2 of 2 · Premium ──────────────────────────────── ─ 6 rushes left ──────
  ▄█▄▄██▌ #14  94t #17  97t #21 101t ▌      ▐ ▌      ▐ ▌      ▐ ▌      ▐ ▌      ▐

@@ -15,8 +15,8 @@
                        Tons       Iron, kg      Impurity, kg
   Shipped               432        273,842            19,440
   Left on the piles     188        126,158             8,460
-  Dumped              1,600      1,078,720            72,000
-  Dug                 2,220      1,478,720            99,900
+  Dumped              1,600      1,076,856            72,000
+  Dug                 2,220      1,476,856            99,900
 
   ★☆☆☆☆  Greenhorn
   Earn $300,000 to make Truck spotter.
