@@ -71,6 +71,29 @@ spec fn comes_true(need: Need, is_met: Bool) -> Bool {
   }
 }
 
+// The advice holds out no false hope. Unless it says that the rest can't fix a limit, the pit's ore
+// could still meet it, if the loads aboard turn out well. And a grade is one that a load can have.
+pub proof fn the_advice_asks_only_for_real_ore(
+  lab: Lab,
+  contract: Contract,
+  loads: [Load],
+  fillable: Wagons,
+) {
+  spec tons = tons_in(loads) + 120 * fillable
+  spec most_iron = weigh(lab, loads, known => known.best().iron) + 710 * 120 * fillable
+  spec least_impurity = weigh(lab, loads, known => known.best().impurity) + 10 * 120 * fillable
+
+  claim if lab.advice(contract, loads, fillable) is some(advice) {
+    (advice.iron is :past_fixing or most_iron >= contract.min_iron * tons)
+      and (advice.impurity is :past_fixing or least_impurity <= contract.max_impurity * tons)
+  }
+
+  claim if lab.advice(contract, loads, fillable) is some(advice) {
+    (if advice.iron is :grade(least) { 470 <= least <= 710 })
+      and (if advice.impurity is :grade(most) { 10 <= most <= 120 })
+  }
+}
+
 // Once every result aboard is in, a grade is safe to follow. If each wagon that's counted gets a
 // load that meets it, the train meets that limit, whatever those loads weigh.
 pub proof fn an_advised_grade_is_safe(lab: Lab, contract: Contract, loads: [Load], rest: [Load]) {

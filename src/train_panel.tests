@@ -91,12 +91,20 @@ fn expect_advice(screen: Screen, model: Model, loads: [Load]) {
   terms = model.terms()
   iron = loads.map(load => (Int(load.tons), known(model, load).iron))
   impurity = loads.map(load => (Int(load.tons), known(model, load).impurity))
-  expect screen.text(55, 11, 25) == advice("≥", iron, to_come, terms.min_iron, step: 1)
-  expect screen.text(55, 12, 25) == advice("≤", impurity, to_come, terms.max_impurity, step: -1)
+  expect screen.text(55, 11, 25) == advice("≥", iron, to_come, terms.min_iron, 470, 710)
+  expect screen.text(55, 12, 25) == advice("≤", impurity, to_come, terms.max_impurity, 120, 10)
 }
 
-// Each wagon is a weight and a range, and `step` is 1 if a higher grade is better.
-fn advice(sign: Str, wagons: [(Int, Range)], to_come: Int, limit: Int, step: Int) -> Text {
+// Each wagon is a weight and a range, and the pit's ore runs from `worst` to `best`.
+fn advice(
+  sign: Str,
+  wagons: [(Int, Range)],
+  to_come: Int,
+  limit: Int,
+  worst: Int,
+  best: Int,
+) -> Text {
+  step = (best - worst).sign()
   margins = wagons.map(((tons, range)) => {
     [range.low, range.high].map(grade => tons * (grade - limit) * step).sorted()
   })
@@ -104,7 +112,7 @@ fn advice(sign: Str, wagons: [(Int, Range)], to_come: Int, limit: Int, step: Int
   // It's sure only if it would be right at every extreme, including wagons that stay empty.
   var outcomes = List<Bool>()
   for end in 0..2 {
-    for (tons, grade) in [(0, 0), (120, 0), (120, 1000)] {
+    for (tons, grade) in [(0, 0), (120, worst), (120, best)] {
       outcomes.push(margins.sum(ends => ends[end]) + to_come * tons * (grade - limit) * step >= 0)
     }
   }
@@ -116,8 +124,7 @@ fn advice(sign: Str, wagons: [(Int, Range)], to_come: Int, limit: Int, step: Int
   // every weight that those to come could have. This tries every grade, from the worst to the best.
   likely = wagons.sum(((tons, range)) => tons * ((range.low + range.high) / 2 - limit))
   weights = List.filled_by(40 * to_come + 1, extra => 80 * to_come + extra)
-  worst = if step > 0 { 0 } else { 1000 }
-  for better_by in 0..=1000 {
+  for better_by in 0..=(best - worst).abs() {
     grade = worst + step * better_by
     if weights.all(tons => (likely + tons * (grade - limit)) * step >= 0) {
       return "the rest needs {sign} {percent(grade)}"
