@@ -61,6 +61,8 @@ All of these hold in mixed ground too.
 - The lab's list is in the order that results came. A rushed load isn't listed again at its usual turn.
 - The report has the lab's bill even if it's $0.
 - Every shift has the same six contracts. Bulk is first, and the seed shuffles the rest.
+- While a result is out, the advice can give the pit's worst grade, such as "≤ 12.0", or call a fix a
+  long shot, where the result would make it sure.
 - A blend's iron is rounded down to a tenth of a percent, and its impurity up.
 - The iron in each place is totaled only in the final report, since it would give results away.
 - Ore that's left on a pile at the end earns nothing. Earnings can be negative.

@@ -32,6 +32,16 @@ The advice beside the gauges says what the rest of the train needs. It counts on
 can still be filled. That's the lesser of the empty wagons, and the trucks still to be tipped before
 the train is due plus all the layers on the piles, buried or not. If that's none, there's no advice.
 
+In either ground, a load has 47.0 to 71.0 iron and 1.0 to 12.0 impurity. The advice goes by those limits,
+and by nothing else about loads to come. For iron and for impurity separately, it gives the first of
+these that applies:
+- "any ore will do", if even the worst such ore can't make the train miss that limit, whatever the loads
+  aboard turn out to be.
+- "the rest can't fix it", if even the best such ore can't make the train meet it, whatever they turn
+  out to be.
+- A grade from within those limits, as in "the rest needs ≥ 58.4".
+- "a fix is a long shot", if no grade within them is enough.
+
 The advised grade is the least iron, or the most impurity, that's enough whatever the loads to come
 weigh, from 80 to 120 tons each. It doesn't go by the weights on show. It supposes that every wagon
 that's counted is filled, though you may not want every layer, and that a load aboard with no result is
@@ -88,6 +98,8 @@ These hold for any seed, either ground and any moves. A rush is one of the moves
   there are moves that put that many on.
 - When the advice for that count says that the rest can't fix a train's iron or impurity, or that any
   ore will do, it's right, whatever moves are then made.
+- Unless the advice says that the rest can't fix a limit, the pit's best ore could still meet it, if the
+  loads aboard turn out well. An advised grade is always within the pit's limits.
 - Once every result aboard is in, an advised grade is safe. If every wagon that's counted gets a load
   that meets it, the train meets that limit, whatever those loads weigh.
 - The loads that are paid for are just those that were shipped, each once. A train earns its full
@@ -128,6 +140,7 @@ during play undoes just that key.
 - That the screen's advice counts the wagons that can still be filled, and is blank if there are none.
 - That the advised grade asks for no more than it has to, and takes a load with no result to be in the
   middle of its range. If no grade would be enough, a fix is called a long shot, unless it's sure to fail.
+  "Any ore will do" is said whenever it's certain.
 - The pit's runs of ore, and that the truth is equally likely to be anywhere in a range.
 - That a mixed shift differs from the ordinary one only in every third load's ore, and that `--mixed`,
   `m`, `n` and `r` give the right kind of shift.

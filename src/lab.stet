@@ -5,7 +5,7 @@ import ./contract { Contract }
 import ./gain { gain_between, is_between, pay_is_by_weight, true_gain }
 import ./ore {
   Contents, Estimate, Grade, Load, Quality, Span, blend, contents, impurity_in, iron_in, least_tons,
-  lies_within, most_tons, tons_in,
+  lies_within, most_tons, pit_limits, tons_in,
 }
 import ./shift { Move, Rush, Shift }
 import ./yard { Wagons, wagons_per_train }
@@ -163,7 +163,7 @@ pub fn Lab.gain_range(self, contract: Contract, loads: [Load], added: Load) -> (
 pub type Need =
   | any_ore       // The limit will be met, whatever is added.
   | grade(Grade)  // The least iron, or the most impurity, that's enough in every load to come.
-  | long_shot     // No grade is likely to be enough, but the limit may still be met.
+  | long_shot     // No grade in the pit is enough at every weight, but the limit may still be met.
   | past_fixing   // The limit will be missed, whatever is added.
 
 pub data Advice { iron: Need, impurity: Need }
@@ -171,7 +171,7 @@ pub data Advice { iron: Need, impurity: Need }
 // What the wagons that can still be filled need for the train to meet its contract, or none if
 // there are none. A grade takes the middle of each range, and supposes that each of them gets a
 // load, of any weight. A sure answer has to hold at the far end of each range, with the heaviest
-// loads to come.
+// loads of the pit's worst or best ore to come.
 pub fn Lab.advice(self, contract: Contract, loads: [Load], fillable: Wagons) -> Advice? {
   if fillable == 0 { return none }
   worst = @supposing(loads, known => known.worst())
@@ -179,23 +179,27 @@ pub fn Lab.advice(self, contract: Contract, loads: [Load], fillable: Wagons) -> 
   best = @supposing(loads, known => known.best())
   room = fillable * most_tons
   most_weight = likely.tons + room
+  (poorest, richest) = (pit_limits.worst(), pit_limits.best())
 
-  iron: Need = if worst.iron_kg >= contract.min_iron * most_weight {
+  iron: Need = if worst.iron_kg + poorest.iron * room >= contract.min_iron * most_weight {
     :any_ore
-  } else if best.iron_kg + 1000 * room < contract.min_iron * most_weight {
+  } else if best.iron_kg + richest.iron * room < contract.min_iron * most_weight {
     :past_fixing
   } else {
     shortfall_kg = contract.min_iron * likely.tons - likely.iron_kg
-    guide(max(contract.min_iron + margin_to_make_up(shortfall_kg, fillable), 0))
+    least = contract.min_iron + margin_to_make_up(shortfall_kg, fillable)
+    if least > richest.iron { :long_shot } else { :grade(max(least, poorest.iron)) }
   }
 
-  impurity: Need = if worst.impurity_kg + 1000 * room <= contract.max_impurity * most_weight {
+  impurity: Need = if worst.impurity_kg + poorest.impurity * room
+      <= contract.max_impurity * most_weight {
     :any_ore
-  } else if best.impurity_kg > contract.max_impurity * most_weight {
+  } else if best.impurity_kg + richest.impurity * room > contract.max_impurity * most_weight {
     :past_fixing
   } else {
     excess_kg = likely.impurity_kg - contract.max_impurity * likely.tons
-    guide(min(contract.max_impurity - margin_to_make_up(excess_kg, fillable), 1000))
+    most = contract.max_impurity - margin_to_make_up(excess_kg, fillable)
+    if most < richest.impurity { :long_shot } else { :grade(min(most, poorest.impurity)) }
   }
 
   Advice { iron, impurity }
@@ -221,9 +225,4 @@ fn Lab.supposing(self, loads: [Load], quality: fn(Estimate) -> Quality) -> Conte
     iron_kg: loads.sum(load => load.tons * quality(@reading(load)).iron),
     impurity_kg: loads.sum(load => load.tons * quality(@reading(load)).impurity),
   }
-}
-
-// No ore has over 100% iron, or less than no impurity.
-fn guide(needed: Int) -> Need {
-  if Grade.of(needed) is some(grade) { :grade(grade) } else { :long_shot }
 }

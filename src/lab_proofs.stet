@@ -37,8 +37,8 @@ pub proof fn sure_advice_comes_true(
   prove weigh(lab, loads, known => known.best().impurity) <= impurity_in(loads)
   prove impurity_in(loads) <= weigh(lab, loads, known => known.worst().impurity)
   prove 0 <= tons_in(rest) <= most_tons * rest.size
-  prove 0 <= iron_in(rest) <= 1000 * tons_in(rest)
-  prove 0 <= impurity_in(rest) <= 1000 * tons_in(rest)
+  prove 470 * tons_in(rest) <= iron_in(rest) <= 710 * tons_in(rest)
+  prove 10 * tons_in(rest) <= impurity_in(rest) <= 120 * tons_in(rest)
   prove tons_in(loads + rest) == tons_in(loads) + tons_in(rest)
   prove iron_in(loads + rest) == iron_in(loads) + iron_in(rest)
   prove impurity_in(loads + rest) == impurity_in(loads) + impurity_in(rest)
@@ -92,6 +92,11 @@ pub proof fn the_advice_asks_only_for_real_ore(
     (if advice.iron is :grade(least) { 470 <= least <= 710 })
       and (if advice.impurity is :grade(most) { 10 <= most <= 120 })
   }
+
+  prove weigh(lab, loads, known => known.worst().iron) <= iron_in(loads)
+  prove iron_in(loads) <= weigh(lab, loads, known => known.best().iron)
+  prove weigh(lab, loads, known => known.best().impurity) <= impurity_in(loads)
+  prove impurity_in(loads) <= weigh(lab, loads, known => known.worst().impurity)
 }
 
 // Once every result aboard is in, a grade is safe to follow. If each wagon that's counted gets a
@@ -120,13 +125,13 @@ pub proof fn an_advised_grade_is_safe(lab: Lab, contract: Contract, loads: [Load
     if advice.iron is :grade(least) {
       a_blend_meets_what_each_load_does(rest, least)
       shortfall_kg = contract.min_iron * tons_in(loads) - iron_in(loads)
-      ends_decide(least - contract.min_iron, shortfall_kg, rest.size, tons_in(rest))
+      a_margin_is_enough(least - contract.min_iron, shortfall_kg, rest.size, tons_in(rest))
     }
 
     if advice.impurity is :grade(most) {
       a_blend_meets_what_each_load_does(rest, most)
       excess_kg = impurity_in(loads) - contract.max_impurity * tons_in(loads)
-      ends_decide(contract.max_impurity - most, excess_kg, rest.size, tons_in(rest))
+      a_margin_is_enough(contract.max_impurity - most, excess_kg, rest.size, tons_in(rest))
     }
   }
 
@@ -135,10 +140,9 @@ pub proof fn an_advised_grade_is_safe(lab: Lab, contract: Contract, loads: [Load
   prove impurity_in(loads + rest) == impurity_in(loads) + impurity_in(rest)
 }
 
-// A margin that's enough for the lightest loads and for the heaviest is enough for any between.
-proof fn ends_decide(margin: Int, missed_kg: Int, to_come: Int, tons: Int) {
-  require margin * 80 * to_come >= missed_kg and margin * 120 * to_come >= missed_kg
-  require 80 * to_come <= tons <= 120 * to_come
+proof fn a_margin_is_enough(margin: Int, missed_kg: Int, to_come: Wagons, tons: Int) {
+  require to_come > 0 and 80 * to_come <= tons <= 120 * to_come
+  require margin >= margin_to_make_up(missed_kg, to_come)
 
   claim margin * tons >= missed_kg
 }

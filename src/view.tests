@@ -150,8 +150,8 @@ test "the advice doesn't write off a train that the next truck saves" {
 test "the advice counts only the wagons that the trucks and the layers can still fill" {
   expect advice_after(7, "w1wttttt") == ("the rest needs ≥ 54.2", "the rest needs ≤ 4.5")
   expect advice_after(7, "w1wtttttwww") == ("the rest needs ≥ 50.8", "the rest needs ≤ 3.7")
-  expect advice_after(7, "w1wtttttwwww") == ("the rest needs ≥ 38.9", "the rest needs ≤ 0.0")
-  expect advice_after(2, "wwwwttttwww") == ("a fix is a long shot", "the rest can't fix it")
+  expect advice_after(7, "w1wtttttwwww") == ("any ore will do", "a fix is a long shot")
+  expect advice_after(2, "wwwwttttwww") == ("the rest can't fix it", "the rest can't fix it")
 }
 
 test "the advice counts a layer, whether it's buried or not" {
