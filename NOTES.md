@@ -48,7 +48,8 @@ All of these hold in mixed ground too.
 - Ore comes in runs of four trucks from one face of the pit, and every 24 trucks visit all six faces.
   In mixed ground, every third load is from the edge of the ore instead.
 - A mixed shift has the weights, the contracts and the other 48 loads of its seed's ordinary shift.
-- `m` works on either page of the rules, and is offered only while it works. A rush that's refused or
+- The rules have three pages, and Space goes from the last to the first.
+- `m` works on any page of the rules, and is offered only while it works. A rush that's refused or
   canceled doesn't stop it. `n` and `r` on the report keep the kind of shift.
 - The rush question takes digits, Backspace, Enter, Esc and `q`, and ignores every other key, even `?`.
   Enter alone after the last truck is refused, since there's no such load.

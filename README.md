@@ -20,7 +20,7 @@ really in them.
 | `T` `A` `S` `D` | tries the move that the small letter would make, without making it |
 | Enter | sends the train, once it's due |
 | `r` or `R` | asks which load to rush through the lab, for $500 |
-| `?` | shows the rules, from the control room, and Space turns their page |
+| `?` | shows the rules, from the control room, and Space turns their three pages |
 | `m` | switches between ordinary and mixed ground, on the rules screen, until the first truck or rush |
 | `q` | quits, but asks first from the first truck or rush until the report is shown |
 

@@ -7,8 +7,14 @@ import ./trial { Source, Trial }
 // What came of the last key.
 pub type Notice = nothing | moved(Load) | rushed(Load) | tried(Trial) | refused(Refusal)
 
-// The two pages of the rules.
-pub type Page = basics | gambles
+// The pages of the rules.
+pub type Page = basics | gambles | advice
+
+pub table next_page(page: Page) -> Page {
+  :basics  => :gambles
+  :gambles => :advice
+  :advice  => :basics
+}
 
 pub type Screen =
   | help(Page)

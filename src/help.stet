@@ -1,8 +1,9 @@
 // The rules, which are shown before the first shift and whenever the player asks.
 import extra/tui { Frame }
-import ./app { App, Page }
+import ./app { App, Page, next_page }
 import ./contract { off_spec_penalty, penalty_per_tenth }
 import ./lab
+import ./ore { Span, least_tons, most_tons, pit_limits }
 import ./paint
 import ./pit { edge_estimate }
 import ./shift { loader_fee, rush_fee, rushes_per_shift, trucks_in_view, trucks_per_train }
@@ -13,11 +14,12 @@ pub fn draw(edit frame: Frame, page: Page, app: App) {
   match page {
     :basics => draw_basics(edit frame)
     :gambles => draw_gambles(edit frame)
+    :advice => draw_advice(edit frame)
   }
 
   var hints: List<(Str, Str)> = [
     ("Enter", "go to the control room"),
-    ("Space", if page is :basics { "more rules" } else { "first page" }),
+    ("Space", if next_page(page) is :basics { "first page" } else { "more rules" }),
   ]
   if not app.shift.has_begun() {
     hints.push(("m", if app.ground is :mixed { "ordinary ground" } else { "mixed ground" }))
@@ -95,6 +97,43 @@ fn draw_gambles(edit frame: Frame) {
     ("T A S D", "in the control room, try the move that t, a, s or d would make"),
   ])
 }
+
+fn draw_advice(edit frame: Frame) {
+  (iron, impurity) = (from_to(pit_limits.iron), from_to(pit_limits.impurity))
+  limits = """
+    Beside the gauges, the advice says what the rest of the train needs. It
+    counts the empty wagons that the trucks and the layers can still fill.
+
+    In either ground, a load has {iron}% iron and {impurity}% impurity.
+    The advice goes by those limits, and by nothing else about loads to come.
+    """
+  paint.heading(edit frame, 0, 2, paint.columns, "The advice")
+  draw_text(edit frame, 3, limits)
+  for at, (answer, meaning) in [
+    ("any ore will do", "even with the worst ore, the train meets its limit"),
+    ("the rest can't fix it", "even with the best ore, the train misses its limit"),
+    ("the rest needs ≥ or ≤", "the least iron, or most impurity, that's enough"),
+    ("a fix is a long shot", "no grade within the pit's limits is enough"),
+  ] {
+    frame.put(4, 9 + at, answer, paint.strong)
+    frame.put(28, 9 + at, meaning, paint.plain)
+  }
+
+  draw_text(edit frame, 13, "The first two are certain, whatever the loads aboard turn out to be.")
+
+  grade = """
+    It's enough whatever the loads to come weigh, from {least_tons} to {most_tons} tons each. It
+    supposes that every wagon that's counted is filled, and that a load aboard
+    with no result is in the middle of its range. Once every result aboard is
+    in, filling those wagons with loads that meet the grade meets that limit.
+
+    A load that misses the grade may still do, as a try will show.
+    """
+  paint.heading(edit frame, 0, 15, paint.columns, "The advised grade")
+  draw_text(edit frame, 16, grade)
+}
+
+fn from_to(range: Span) -> Text { "{words.grade(range.low)} to {words.grade(range.high)}" }
 
 fn draw_text(edit frame: Frame, row: Int, text: Str) {
   for at, line in text.lines() { frame.put(2, row + at, line, paint.plain) }

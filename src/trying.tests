@@ -85,7 +85,7 @@ test "other capitals do nothing, apart from R" {
 test "nor do these or R, at either question or on another screen" {
   var game = seventh_shift()
   to_report = "wwwwww\r\r" + "wwwwwwwwwwww\r\r".repeat(5)
-  before = game.look_after("123www" + each("r", "r1", "q", "?", "? ", "wwwwww\r", to_report))
+  before = game.look_after("123www" + each("r", "r1", "q", "?", "? ", "?  ", "wwwwww\r", to_report))
   app = game.app
   for key in ["T", "A", "S", "D", "R"] { expect game.look_after(key) == before and game.app == app }
 }

@@ -1,7 +1,7 @@
 // Which screen is showing, and what each key does there.
 import extra/term_ui as ui
 import extra/tui { Frame }
-import ./app { App, random_seed }
+import ./app { App, next_page, random_seed }
 import ./control_room
 import ./help
 import ./keys
@@ -63,10 +63,7 @@ fn draw(edit frame: Frame, app: App) {
 fn handle_events(edit app: App) {
   match app.screen {
     :help(page) => {
-      if ui.is_pressed(:char(' ')) {
-        app.screen = :help(if page is :basics { :gambles } else { :basics })
-      }
-
+      if ui.is_pressed(:char(' ')) { app.screen = :help(next_page(page)) }
       if ui.is_pressed(:char('m')) { app.switch_ground() }
       if ui.is_pressed(:enter) or ui.is_pressed(:escape) or ui.is_pressed(:char('?')) {
         app.carry_on()

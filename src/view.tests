@@ -269,15 +269,16 @@ test "the help gives the rules, and takes no move" {
   expect screen_after("t?tw1" + each("\r", "\x1b", "?")) == screen_after("t")
 }
 
-test "Space turns the help's page, and the second is like the first in taking no move" {
+test "Space turns the help's page, and the others are like the first in taking no move" {
   expect screen_after("? ").contains("Every third truck shows")
-  expect screen_after(each("?  ", "? ??")) == screen_after("?")
-  expect screen_after("t? tw1" + each("\r", "\x1b", "?")) == screen_after("t")
+  expect screen_after("?  ").contains("A load that misses the grade may still do")
+  expect screen_after(each("?   ", "? ??", "?  ??")) == screen_after("?")
+  expect screen_after(each("t? tw1", "t?  tw1") + each("\r", "\x1b", "?")) == screen_after("t")
 }
 
-test "m on either page of the rules switches the ground, and keeps the seed" {
+test "m on any page of the rules switches the ground, and keeps the seed" {
   var game = seventh_shift(), mixed = seventh_shift(:mixed), ordinary = seventh_shift()
-  to_rules = each("?", "? ", "a\r?")
+  to_rules = each("?", "? ", "?  ", "a\r?")
   expect game.look_after(to_rules).line(23).contains(" m mixed ground ")
   expect game.press("m") == mixed.press(to_rules) and game.app.shift == mixed.app.shift
   expect game.look_after("").line(23).contains(" m ordinary ground ")
@@ -427,6 +428,7 @@ test "random keys reach the report, and every screen on the way can be drawn" {
 
 const help_screen: Str = embed "golden/help.txt"
 const second_help_screen: Str = embed "golden/second_help.txt"
+const third_help_screen: Str = embed "golden/third_help.txt"
 const control_room_screen: Str = embed "golden/control_room.txt"
 const question_screen: Str = embed "golden/rush_question.txt"
 const receipt_screen: Str = embed "golden/receipt.txt"
@@ -436,6 +438,7 @@ const report_screen: Str = embed "golden/report.txt"
 test "each screen is as its picture in golden/ shows it" {
   expect screen_after("?").lines() == help_screen.lines()
   expect screen_after("? ").lines() == second_help_screen.lines()
+  expect screen_after("?  ").lines() == third_help_screen.lines()
   expect screen_after("wwttt1awwwwww\r").lines() == receipt_screen.lines()
   expect screen_after("wwttt1awwwwww\r\r2t23t12wt").lines() == control_room_screen.lines()
   expect screen_after("1tr\rr1\rr").lines() == question_screen.lines()

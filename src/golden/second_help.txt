@@ -21,4 +21,4 @@
   and what you'd gain or lose after any fee, as ranges until results are in.
     T A S D in the control room, try the move that t, a, s or d would make
 
-Enter go to the control room  Space first page  m mixed ground  q quit
+Enter go to the control room  Space more rules  m mixed ground  q quit
