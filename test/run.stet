@@ -33,7 +33,7 @@ fn main() {
   for train in 1..=6 {
     terminal.add("\r".bytes)
     wait_for(terminal, edit screen, "Train {train} of 6")
-    terminal.add("r".bytes)
+    terminal.add(["r", "R"][train % 2].bytes)
     wait_for(terminal, edit screen, "Rush which load?")
     terminal.add("\r".bytes)
     wait_for(terminal, edit screen, "#{12 * train - 11} was rushed")
