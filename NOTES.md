@@ -1,8 +1,7 @@
 # Notes
 
 ## Open questions about the spec
-- **What should a try say while a result is still out?** The ticket's cases all have every result in.
-  Exact figures would give a result away for free, against rule 5, so for now a try gives ranges.
+None.
 
 ## Rules that must always hold
 1. **Nothing is lost or made up.** Every load that was tipped is in exactly one place: a train, a

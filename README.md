@@ -98,8 +98,8 @@ These hold for any seed, either ground and any moves. A rush is one of the moves
   there are moves that put that many on.
 - When the advice for that count says that the rest can't fix a train's iron or impurity, or that any
   ore will do, it's right, whatever moves are then made.
-- Unless the advice says that the rest can't fix a limit, the pit's best ore could still meet it, if the
-  loads aboard turn out well. An advised grade is always within the pit's limits.
+- Unless the advice says that the rest can't fix a limit, the heaviest loads of the pit's best ore could
+  still meet it, if the loads aboard turn out well. An advised grade is always within the pit's limits.
 - Once every result aboard is in, an advised grade is safe. If every wagon that's counted gets a load
   that meets it, the train meets that limit, whatever those loads weigh.
 - The loads that are paid for are just those that were shipped, each once. A train earns its full
@@ -112,11 +112,11 @@ These hold for any seed, either ground and any moves. A rush is one of the moves
 - Making a move never panics. It gives the status line the right load, or the real reason for a
   refusal. Each train that leaves opens a receipt.
 
-The proofs stop short of the keys and of all drawing. Apart from the lab's bill, they use the program's
-own constants, so they don't say that the loader's fee is $3, the delay four trucks or the view four
-trucks long. Nor do they rule out a panic in digging a shift, in working out a blend, a forecast, the
-advice, a pay or a try, or in drawing. Sums and indexes there are checked as the game runs, and a panic
-during play undoes just that key.
+The proofs stop short of the keys and of all drawing. Apart from the lab's bill and the pit's limits,
+they use the program's own constants, so they don't say that the loader's fee is $3, the delay four
+trucks or the view four trucks long. Nor do they rule out a panic in digging a shift, in working out a
+blend, a forecast, the advice, a pay or a try, or in drawing. Sums and indexes there are checked as the
+game runs, and a panic during play undoes just that key.
 
 ## What's only tested
 - The figures: the prices, the penalties, the fee, the lab's delay, the timetable and the room in a

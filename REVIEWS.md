@@ -57,3 +57,8 @@ say so. The two questions above are still open.
    advice goes by 100%. In seed 106, `tttttt1t` gives "the rest needs ≥ 91.3", and a player may spend rich
    ore on a train that can't be saved. Of the 13,241 screens with advice, 849 gave a grade of iron for a
    train that no ore in the pit could bring up to its contract.
+
+## The owner's answers, 2027-01-07
+All four questions above are settled. `R` asks for a rush, an advised grade is enough at any weight, and
+the advice goes by the pit's limits. A try's range of gains stays as wide as it is, and Alt and a key
+still counts as Esc and then that key.
