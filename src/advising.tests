@@ -1,11 +1,13 @@
 // The advice beside the gauges, in the shifts where players have found fault with it.
-import ./screens { advice_after, game_of }
-import ./shift { Shift }
+import ./games { seeded_game }
 
 test "a layer that would take the train off spec misses the advised grade, heavy or light" {
-  expect advice_after(193, "ttttt1ttwwww") == ("the rest needs ≥ 58.4", "any ore will do")
-  expect advice_after(145, "ttttwt1twwww") == ("the rest needs ≥ 65.1", "any ore will do")
-  expect advice_after(136, "tttttw1twwww") == ("the rest needs ≥ 58.2", "the rest needs ≤ 11.0")
+  expect seeded_game(193).look_after("ttttt1ttwwww").advice()
+    == ("the rest needs ≥ 58.4", "any ore will do")
+  expect seeded_game(145).look_after("ttttwt1twwww").advice()
+    == ("the rest needs ≥ 65.1", "any ore will do")
+  expect seeded_game(136).look_after("tttttw1twwww").advice()
+    == ("the rest needs ≥ 58.2", "the rest needs ≤ 11.0")
 }
 
 test "a try says what those layers would do" {
@@ -14,20 +16,23 @@ test "a try says what those layers would do" {
     (145, "ttttwt1twwwwA", "iron 60.4, "),
     (136, "tttttw1twwwwA", "impurity 6.6. "),
   ] {
-    var game = game_of(Shift.from_seed(seed))
-    expect game.look_after(typed).line(22).contains(answer)
+    expect seeded_game(seed).look_after(typed).status().contains(answer)
   }
 }
 
 test "the grade allows for the weights of many wagons, while results are still out" {
-  expect advice_after(7, "tt") == ("the rest needs ≥ 59.9", "the rest needs ≤ 7.3")
+  expect seeded_game(7).look_after("tt").advice()
+    == ("the rest needs ≥ 59.9", "the rest needs ≤ 7.3")
 }
 
 test "the advice doesn't ask for ore that the pit doesn't have" {
-  expect advice_after(106, "tttttt1t") == ("the rest can't fix it", "the rest needs ≤ 12.0")
-  expect advice_after(7, "wwwwtttt1www") == ("any ore will do", "the rest can't fix it")
+  expect seeded_game(106).look_after("tttttt1t").advice()
+    == ("the rest can't fix it", "the rest needs ≤ 12.0")
+  expect seeded_game(7).look_after("wwwwtttt1www").advice()
+    == ("any ore will do", "the rest can't fix it")
 }
 
 test "a fix is a long shot if the best ore would only do in heavy loads" {
-  expect advice_after(106, "ttt1tw1twwww") == ("a fix is a long shot", "the rest needs ≤ 9.8")
+  expect seeded_game(106).look_after("ttt1tw1twwww").advice()
+    == ("a fix is a long shot", "the rest needs ≤ 9.8")
 }

@@ -1,7 +1,8 @@
 // After every key of a whole shift, each panel has to show just what the model says.
+import ./games { watch_control_room }
 import ./model { Model, Place, random_moves, weigh }
 import ./pit { Ground }
-import ./screens { Field, Screen, known, money, percent, watch_control_room }
+import ./screens { Field, Screen, known, money, percent }
 import ./shift { Move }
 
 fn expect_trucks(screen: Screen, model: Model) {

@@ -1,8 +1,9 @@
 // Each receipt of a whole shift, and then the report, has to show just what the model says.
+import ./games { game_of, keys_for }
 import ./model { Model, random_moves, weigh }
 import ./pit { Ground }
 import ./players { Player }
-import ./screens { Field, Grades, Screen, exactly, game_of, keys_for, money, percent }
+import ./screens { Field, Grades, Screen, exactly, money, percent }
 import ./shift { Move }
 
 fn true_grades(loads: [Load]) -> Grades {

@@ -1,14 +1,10 @@
 // Rushing a sample by the keys, mostly in shift 7.
+import ./games { game_of, keys_for, seeded_game }
 import ./model { Model, random_moves }
 import ./ore { Load }
 import ./pit { Ground }
-import ./screens { Screen, game_of, keys_for, seventh_shift }
+import ./screens { Screen }
 import ./shift { Shift }
-
-fn screen_after(typed: Str, ground: Ground = :ordinary) -> Screen {
-  var game = seventh_shift(ground)
-  game.look_after(typed)
-}
 
 // The number, iron and impurity of the truck that has this many ahead of it.
 fn truck(screen: Screen, ahead: Int) -> Text {
@@ -26,7 +22,7 @@ fn expect_account(screen: Screen, earned: Str, rushes_left: Int) {
 }
 
 test "r and Enter rushes the next truck, and takes no time" {
-  var game = seventh_shift()
+  var game = seeded_game(7)
   screen = game.look_after("r\r")
   expect truck(screen, 0) == "#1 64.4 4.3" and truck(screen, 1) == "#2 61–65 2–4"
   expect screen.text(58, 2, 22) == "#1 64.4 4.3 in line"
@@ -36,7 +32,7 @@ test "r and Enter rushes the next truck, and takes no time" {
 }
 
 test "a buried layer can be rushed, and stays buried" {
-  var game = seventh_shift()
+  var game = seeded_game(7)
   screen = game.look_after("ww11r3\r")
   expect screen.text(0, 19, 3) == "#3" and screen.text(9, 19, 11) == "64.0 2.3"
   expect screen.text(0, 18, 3) == "#4" and screen.text(9, 18, 11) == "60–63 3–6"
@@ -47,28 +43,27 @@ test "a buried layer can be rushed, and stays buried" {
 }
 
 test "a rushed wagon narrows the forecast, the pay and the advice" {
-  before = screen_after("wwttt")
+  before = seeded_game(7).look_after("wwttt")
   expect before.text(19, 11, 11) == "61.2–65.9" and before.text(19, 12, 11) == "3.9–6.6"
   expect before.text(19, 13, 61).starts_with("$19,040–$22,400 for")
 
-  after = screen_after("wwtttr5\r")
+  after = seeded_game(7).look_after("wwtttr5\r")
   expect after.text(19, 11, 11) == "61.6–64.4" and after.text(19, 12, 11) == "4.5–6.2"
   expect after.text(19, 13, 61).starts_with("$22,400 for")
-  expect after.text(55, 11, 25) == "the rest needs ≥ 59.3"
-  expect after.text(55, 12, 25) == "the rest needs ≤ 7.0"
+  expect after.advice() == ("the rest needs ≥ 59.3", "the rest needs ≤ 7.0")
 }
 
 test "a rushed result goes to the top of the lab's list, and doesn't come again" {
-  var game = seventh_shift()
+  var game = seeded_game(7)
   expect lab_list(game.look_after("wwtttr5\r")) == "#5 #1"
   expect lab_list(game.look_after("www")) == "#4 #3 #2 #5"
   expect lab_list(game.look_after("w")) == "#4 #3 #2 #5"
   expect lab_list(game.look_after("w")) == "#6 #4 #3 #2"
-  expect lab_list(screen_after("r4\rr1\rr3\r")) == "#3 #1 #4"
+  expect lab_list(seeded_game(7).look_after("r4\rr1\rr3\r")) == "#3 #1 #4"
 }
 
 test "a refused or canceled rush closes the question, and costs nothing" {
-  var game = seventh_shift()
+  var game = seeded_game(7)
   _ = game.press("tttttw")
   for (number, reason) in [
     ("2", "That load already has its result."),
@@ -80,7 +75,7 @@ test "a refused or canceled rush closes the question, and costs nothing" {
     ("18446744073709551623", "There's no such load."),  // This would wrap around to 7.
   ] {
     screen = game.look_after("r{number}\r")
-    expect screen.line(22) == reason and screen.color(0, 22, 80) == :red
+    expect screen.status() == reason and screen.color(0, 22, 80) == :red
   }
 
   screen = game.look_after("rw1\x1b")
@@ -89,7 +84,7 @@ test "a refused or canceled rush closes the question, and costs nothing" {
 }
 
 test "the Enter that answers doesn't send a train that's due" {
-  var game = seventh_shift()
+  var game = seeded_game(7)
   screen = game.look_after("ttttttttwwwwr\r")
   expect truck(screen, 0) == "#13 67.5 3.6" and screen.line(6).contains("Train 1 of 6")
 
@@ -101,31 +96,31 @@ test "the Enter that answers doesn't send a train that's due" {
 const six_rushes = "r1\rr2\rr3\rr4\rttr5\rr6\r"
 
 test "with no rushes left, r still asks, so a number that's typed from habit tips no truck" {
-  var game = seventh_shift()
+  var game = seeded_game(7)
   asking = game.look_after(six_rushes + "r")
-  expect asking.line(22) == "Rush which load? _ No rushes are left."
+  expect asking.status() == "Rush which load? _ No rushes are left."
   expect asking.line(23) == "Esc cancel q quit"
 
   screen = game.look_after("3\r")
-  expect screen.line(22) == "There are no rushes left in this shift."
+  expect screen.status() == "There are no rushes left in this shift."
   expect game.app.screen is :control_room and truck(screen, 0).starts_with("#3 ")
   expect screen.line(19) == "········ ········ ········ 6 ≥64.0 ≤4.0 $140/t"
   expect_account(screen, "-$3,000", 0)
 }
 
 test "with no rushes left, any answer is refused for that, and doesn't send a train that's due" {
-  var game = seventh_shift()
+  var game = seeded_game(7)
   _ = game.press(six_rushes + each("", "wwwwwwwwww"))
   shift = game.app.shift
   answer = each("", "0", "1", "13", "72", "73", "18446744073709551623")
-  expect game.look_after("r{answer}\r").line(22) == "There are no rushes left in this shift."
+  expect game.look_after("r{answer}\r").status() == "There are no rushes left in this shift."
   expect game.app.shift == shift and game.app.screen is :control_room
 }
 
 test "there are six rushes in a shift, and six again in the next" {
-  var game = seventh_shift()
+  var game = seeded_game(7)
   screen = game.look_after(six_rushes + "r\r")
-  expect screen.line(22) == "There are no rushes left in this shift."
+  expect screen.status() == "There are no rushes left in this shift."
   expect_account(screen, "-$3,000", 0)
 
   report = game.look_after("ttttttwwww\r\r" + "ttttttttwwww\r\r".repeat(5))
@@ -139,20 +134,20 @@ test "there are six rushes in a shift, and six again in the next" {
 }
 
 test "a rushed load from the edge of the ore is the same in every run" {
-  expect truck(screen_after("r3\r", :mixed), 2) == "#3 56.1 1.9"
+  expect truck(seeded_game(7, :mixed).look_after("r3\r"), 2) == "#3 56.1 1.9"
 }
 
 test "Enter alone is refused after the last truck" {
-  var game = seventh_shift()
+  var game = seeded_game(7)
   asking = game.look_after("wwwwwwwwwwww\r\r".repeat(5) + "wwwwwwwwwwwwr")
   expect not asking.line(23).contains("next truck")
 
   screen = game.look_after("\r")
-  expect screen.line(22) == "There's no such load."
+  expect screen.status() == "There's no such load."
   expect_account(screen, "$0", 6)
 }
 
-fn answer_after(typed: Str) -> Text { screen_after(typed).text(0, 22, 60) }
+fn answer_after(typed: Str) -> Text { seeded_game(7).look_after(typed).text(0, 22, 60) }
 
 test answer_after {
   "r"           => "Rush which load? _"
@@ -174,14 +169,14 @@ test "a number that's longer than its row shows its end, and still counts in ful
 }
 
 test "while it's asking, the control room stays in view, and no key but Enter changes the shift" {
-  var game = seventh_shift()
+  var game = seeded_game(7)
   before = game.look_after(each("123t", "123twwwwwwww"))
   shift = game.app.shift
   _ = game.press("r")
   for key in ' '..='~' {
     if key == 'q' { continue }
     screen = game.look_after("{Char(key)}")
-    expect game.app.shift == shift and screen.line(22).starts_with("Rush which load?")
+    expect game.app.shift == shift and screen.status().starts_with("Rush which load?")
     for row in 0..22 { expect screen.line(row) == before.line(row) }
   }
 
@@ -189,14 +184,14 @@ test "while it's asking, the control room stays in view, and no key but Enter ch
 }
 
 test "q works as ever while it's asking, and the question is still there afterward" {
-  var game = seventh_shift()
+  var game = seeded_game(7)
   asking = game.press("tr1")
   expect game.press("q").contains("Walk off this shift?")
   expect game.press("2\r" + each("n", "\x1b")) == asking
   _ = game.press("qy")
   expect game.session.has_quit()
 
-  game = seventh_shift()
+  game = seeded_game(7)
   _ = game.press(each("rq", "r9\rq"))
   expect game.session.has_quit()
 }
@@ -229,16 +224,16 @@ test "no figure or color gives away a load that wasn't rushed" (
 }
 
 test "R asks for a rush, as r does" {
-  screen = screen_after("ttR3\r")
+  screen = seeded_game(7).look_after("ttR3\r")
   expect truck(screen, 0) == "#3 64.0 2.3" and screen.text(0, 2, 13) == "next ▶ ▗█#3"
   expect screen.text(0, 19, 60) == "········ ········ ········"
   expect_account(screen, "-$500", 5)
 }
 
 test "a rush that's asked for with R and refused leaves a train that's due to be topped up" {
-  var game = seventh_shift()
+  var game = seeded_game(7)
   screen = game.look_after("tt1wttt2wwwwR3\r")
-  expect screen.line(22) == "That load already has its result."
+  expect screen.status() == "That load already has its result."
   expect screen.line(6).contains("Train 1 of 6")
   expect game.look_after("a\r").line(0).ends_with("Earned $47,783")
 }

@@ -1,60 +1,8 @@
-// Plays the game by its keys with no terminal, and reads figures back from the cells that it draws.
-// Nothing here uses the game's own keys, words or colors, so a slip in those can't hide.
-import extra/term_ui as ui
+// Helpers that read figures back from the cells of a screen. Nothing here uses the game's own words
+// or colors, so a slip in those can't hide.
 import extra/tui { Color, Frame, Style }
-import ./app { App }
 import ./model { Model, Terms, Weight, weigh }
 import ./ore { Load }
-import ./pit { Ground }
-import ./shift { Move, Shift }
-import ./view
-
-pub data Game { app: App, session: ui.Session }
-
-pub fn game_of(shift: Shift) -> Game {
-  Game { app: App { seed: 7, shift }, session: ui.Session.new((80, 24)) }
-}
-
-// In the control room of shift 7.
-pub fn seventh_shift(ground: Ground = :ordinary) -> Game {
-  Game { app: App(7, ground), session: ui.Session.new((80, 24)) }
-}
-
-pub fn Game.render(edit self) -> Frame {
-  @session.render((edit provider) => with ui.View = edit provider { view.show(edit @app) })
-}
-
-// Returns the text on the screen after these keys.
-pub fn Game.press(edit self, typed: Str) -> Text {
-  @session.send_keys(typed)
-  @render().text()
-}
-
-// The same, but with each cell's style.
-pub fn Game.look_after(edit self, typed: Str) -> Screen {
-  @session.send_keys(typed)
-  Screen(@render())
-}
-
-// The advice after these keys, for iron and then for impurity.
-pub fn advice_after(seed: Int, typed: Str) -> (Text, Text) {
-  var game = game_of(Shift.from_seed(seed))
-  screen = game.look_after(typed)
-  (screen.text(55, 11, 25), screen.text(55, 12, 25))
-}
-
-// As README.md lists them.
-pub fn keys_for(move: Move) -> Text {
-  match move {
-    :tip(:train) => "t"
-    :tip(:pile(pile)) => ["1", "2", "3"][pile]
-    :tip(:dump) => "w"
-    :reclaim(pile, :train) => ["a", "s", "d"][pile]
-    :reclaim(pile, :dump) => ["z", "x", "c"][pile]
-    :send_train => "\r"
-    :rush(number) => "r{number}\r"
-  }
-}
 
 data Cell { char: Char = ' ', style: Style = Style {} }
 
@@ -90,6 +38,12 @@ pub fn Screen.text(self, column: Int, row: Int, width: Int) -> Text {
 }
 
 pub fn Screen.line(self, row: Int) -> Text { @text(0, row, 80) }
+
+// The control room's status line.
+pub fn Screen.status(self) -> Text { @line(22) }
+
+// The advice beside the gauges, for iron and then for impurity.
+pub fn Screen.advice(self) -> (Text, Text) { (@text(55, 11, 25), @text(55, 12, 25)) }
 
 // The color of the first thing that's written in these cells.
 pub fn Screen.color(self, column: Int, row: Int, width: Int) -> Color {
@@ -198,16 +152,4 @@ pub fn Screen.expect_wagons(self, column: Int, loads: [Load], model: Model) {
 
 pub fn Screen.expect_title_bar(self, model: Model) {
   expect @line(0) == "WHERE THIS TRUCK DUMPS Shift 7 Earned {money(model.earnings())}"
-}
-
-// Types these moves, and calls `check` with the control room at the start and after each one.
-pub fn watch_control_room(shift: Shift, moves: [Move], check: fn(Screen, Model)) {
-  var game = game_of(shift), model = Model(shift)
-  check(game.look_after(""), model)
-  for move in moves {
-    keys = keys_for(move)
-    has_receipt = model.play(move) and move is :send_train
-    screen = game.look_after(if has_receipt { "\r\r" } else { keys })
-    if not model.is_over() { check(screen, model) }
-  }
 }

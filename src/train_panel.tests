@@ -1,12 +1,11 @@
 // After every key of a whole shift, the train has to show just what the model says.
 import extra/tui { Color }
+import ./games { watch_control_room }
 import ./model { Model, random_moves, weigh }
 import ./pit { Ground }
 import ./players { Player }
 import ./samples
-import ./screens {
-  Field, Grades, Range, Screen, extremes, known, money, percent, watch_control_room,
-}
+import ./screens { Field, Grades, Range, Screen, extremes, known, money, percent }
 import ./shift { Move }
 
 fn expect_train(screen: Screen, model: Model) {
@@ -84,15 +83,15 @@ fn expect_gauge(screen: Screen, row: Int, least: Int, most: Int) {
 fn expect_advice(screen: Screen, model: Model, loads: [Load]) {
   to_come = model.loads_to_come()
   if to_come == 0 {
-    expect screen.text(55, 11, 25) == "" and screen.text(55, 12, 25) == ""
+    expect screen.advice() == ("", "")
     return
   }
 
   terms = model.terms()
   iron = loads.map(load => (Int(load.tons), known(model, load).iron))
   impurity = loads.map(load => (Int(load.tons), known(model, load).impurity))
-  expect screen.text(55, 11, 25) == advice("≥", iron, to_come, terms.min_iron, 470, 710)
-  expect screen.text(55, 12, 25) == advice("≤", impurity, to_come, terms.max_impurity, 120, 10)
+  expect screen.advice().0 == advice("≥", iron, to_come, terms.min_iron, 470, 710)
+  expect screen.advice().1 == advice("≤", impurity, to_come, terms.max_impurity, 120, 10)
 }
 
 // Each wagon is a weight and a range, and the pit's ore runs from `worst` to `best`.

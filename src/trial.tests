@@ -1,9 +1,10 @@
 // Tries loads all through shifts of random moves, and reads each answer back from the status line.
 import ./app { App }
+import ./games { Game, game_of, keys_for }
 import ./model { Model, Weight, random_moves }
 import ./ore { Load }
 import ./pit { Ground }
-import ./screens { Field, Game, Grades, Range, Screen, game_of, keys_for, extremes, read_range }
+import ./screens { Field, Grades, Range, Screen, extremes, read_range }
 
 const tries: List<(Text, Move)> = [
   ("T", :tip(:train)),
@@ -14,7 +15,7 @@ const tries: List<(Text, Move)> = [
 
 // The least and the most that the status line says would be gained. It has to end in its full stop.
 fn read_gain(screen: Screen) -> (Int, Int) {
-  (_, some(sentence)) = screen.line(22).cut_text(". ") else panic("there are two sentences")
+  (_, some(sentence)) = screen.status().cut_text(". ") else panic("there are two sentences")
   bare = sentence.strip_suffix(".") else panic("it was cut off")
   amounts = bare.replace("–", " ").replace("$", "").replace(",", "")
   figures = amounts.words().filter_map(word => word.to_int())
@@ -26,7 +27,7 @@ fn read_gain(screen: Screen) -> (Int, Int) {
 fn expect_answer(screen: Screen, before: Model, after: Model) {
   train = before.trains_gone
   loads = after.boarded[train]
-  words = screen.line(22).words().list()
+  words = screen.status().words().list()
   expect words[1] == "#{loads[loads.size - 1].number}:"
 
   // It's what's known now, though making the move may bring another result.
@@ -110,7 +111,7 @@ test "the receipt and the earnings bear out any try" (seed: Int, ground: Ground,
   for (key, _) in tries {
     screen = game.look_after(key)
     ["With", _, "iron", iron, "impurity", impurity, ..] =
-      screen.line(22).words().list() else continue
+      screen.status().words().list() else continue
     receipt = send_off(game.app, key.lower_ascii())
     for (said, row) in [(iron, 12), (impurity, 13)] {
       range = read_range(said.trim_chars(",").trim_suffix(".")) else panic("it gave a grade")

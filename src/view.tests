@@ -1,23 +1,12 @@
 // A Session runs the view with no terminal.
 import random
 import ./contract { Contract }
+import ./games { Game, game_of, sample_game, seeded_game }
 import ./ore { Load }
 import ./pit { Ground }
 import ./players { Player }
 import ./samples { load, numbers }
-import ./screens { Game, advice_after, game_of, seventh_shift }
 import ./shift { Move, Shift }
-
-// Two trains. Load n weighs 80 + n tons, and has 4.5 impurity. Its iron is 60.1 + n/2, up to 71.0.
-fn sample_game() -> Game {
-  dug = List.filled_by(24, at => load(at + 1, tons: 81 + at, iron: min(606 + 5 * at, 710)))
-  game_of(Shift(dug, [Contract.standard, Contract.premium]))
-}
-
-fn screen_after(typed: Str) -> Text {
-  var game = sample_game()
-  game.press(typed)
-}
 
 fn random_key(edit rng: random.Rng) -> Text {
   rng.choice(["t", "w", "1", "2", "3", "a", "s", "d", "z", "x", "c", "r", "?", "\r"])
@@ -33,35 +22,33 @@ test "each key sends a load to its own place" {
 }
 
 test "a buried layer shows its estimate until its result arrives" {
-  expect screen_after("1111").contains("#1   81t 60–63  4–7")
-  expect not screen_after("1111").contains("60.6")
-  expect screen_after("11111").contains("#1   81t 60.6   4.5")
+  expect sample_game().press("1111").contains("#1   81t 60–63  4–7")
+  expect not sample_game().press("1111").contains("60.6")
+  expect sample_game().press("11111").contains("#1   81t 60.6   4.5")
 }
 
 test "a result says where its load is now" {
-  expect screen_after("t2wwwww").contains("#1  60.6   4.5 train")
-  expect screen_after("t2wwwww").contains("#2  61.1   4.5 pile 2")
-  expect screen_after("t2wwwww").contains("#3  61.6   4.5 dump")
-  expect screen_after("wwwwwwwtwwww\r\r").contains("#8  64.1   4.5 shipped")
+  expect sample_game().press("t2wwwww").contains("#1  60.6   4.5 train")
+  expect sample_game().press("t2wwwww").contains("#2  61.1   4.5 pile 2")
+  expect sample_game().press("t2wwwww").contains("#3  61.6   4.5 dump")
+  expect sample_game().press("wwwwwwwtwwww\r\r").contains("#8  64.1   4.5 shipped")
 }
 
 test "the tons add up on the screen" {
-  expect screen_after("twwwwwwwwwww\r\rt12")
+  expect sample_game()
+    .press("twwwwwwwwwww\r\rt12")
     .contains("Tons tipped 1,320 = train 93 + piles 189 + dump 957 + shipped 81")
 }
 
 test "a refusal is explained until the next move" {
-  expect screen_after("a").contains("That pile is empty.")
-  expect not screen_after("a3").contains("That pile is empty.")
-  expect screen_after("a3").contains("#1 → pile 3")
+  expect sample_game().press("a").contains("That pile is empty.")
+  expect not sample_game().press("a3").contains("That pile is empty.")
+  expect sample_game().press("a3").contains("#1 → pile 3")
 }
 
-fn status_after(typed: Str) -> Text {
-  var game = sample_game()
-  game.look_after(typed).line(22)
-}
+fn sample_status(typed: Str) -> Text { sample_game().look_after(typed).status() }
 
-test status_after {
+test sample_status {
   ""                      => ""
   "tw"                    => "#2 → dump"
   "wt"                    => "#2 → train"
@@ -112,25 +99,28 @@ test "the keys under a pile take the layer that's shown on top of it, and no oth
 }
 
 test "a train that's due offers a top-up only if one is possible" {
-  expect screen_after("1wwwwwwwwwww").contains("Top it up from the piles")
-  expect screen_after(each("1ttttttttwww", "twwwwwwwwwww"))
+  expect sample_game().press("1wwwwwwwwwww").contains("Top it up from the piles")
+  expect sample_game()
+    .press(each("1ttttttttwww", "twwwwwwwwwww"))
     .contains("The train is due. Press Enter")
 }
 
 test "the train shows a range that narrows as its results arrive" {
-  rough = screen_after("tt")
+  rough = sample_game().press("tt")
   expect rough.contains("≥ 62.0   60.5–63.5  ····■■■■■■■■│■■■■■■■■····  the rest needs ≥ 62.0")
   expect rough.contains("≤ 5.0    4–7        ··■■■■■■■■■■│■■■■■■······  the rest needs ≤ 4.8")
   expect rough.contains("$3,260–$16,300 for 163 t")
 
-  exact = screen_after("ttwwww")
+  exact = sample_game().press("ttwwww")
   expect exact.contains("≥ 62.0   60.8       ······■·····│············  the rest needs ≥ 62.4")
   expect exact.contains("≤ 5.0    4.5        ············│··■·········  the rest needs ≤ 5.1")
   expect exact.contains("$10,758 for 163 t")
 }
 
 test "a blend that's off the gauge shows as an arrow" {
-  expect screen_after("wwwwwwwwwwww\r\rwwwwwwwwwt").contains("71–74      ············│···········▶")
+  expect sample_game()
+    .press("wwwwwwwwwwww\r\rwwwwwwwwwt")
+    .contains("71–74      ············│···········▶")
 }
 
 test "the advice says when one wagon can't save the train" {
@@ -141,49 +131,53 @@ test "the advice says when one wagon can't save the train" {
 }
 
 test "the advice doesn't write off a train that the next truck saves" {
-  var game = game_of(Shift.from_seed(668))
+  var game = seeded_game(668)
   screen = game.press("ttttttttwwww\r\r".repeat(3) + "ttttttt")
   expect not screen.contains("can't fix it") and screen.contains("a fix is a long shot")
   expect game.press("twwww\r").contains("On spec")
 }
 
 test "the advice counts only the wagons that the trucks and the layers can still fill" {
-  expect advice_after(7, "w1wttttt") == ("the rest needs ≥ 54.2", "the rest needs ≤ 4.5")
-  expect advice_after(7, "w1wtttttwww") == ("the rest needs ≥ 50.8", "the rest needs ≤ 3.7")
-  expect advice_after(7, "w1wtttttwwww") == ("any ore will do", "a fix is a long shot")
-  expect advice_after(2, "wwwwttttwww") == ("the rest can't fix it", "the rest can't fix it")
+  expect seeded_game(7).look_after("w1wttttt").advice()
+    == ("the rest needs ≥ 54.2", "the rest needs ≤ 4.5")
+  expect seeded_game(7).look_after("w1wtttttwww").advice()
+    == ("the rest needs ≥ 50.8", "the rest needs ≤ 3.7")
+  expect seeded_game(7).look_after("w1wtttttwwww").advice()
+    == ("any ore will do", "a fix is a long shot")
+  expect seeded_game(2).look_after("wwwwttttwww").advice()
+    == ("the rest can't fix it", "the rest can't fix it")
 }
 
 test "the advice counts a layer, whether it's buried or not" {
-  expect advice_after(7, "w1wtttttwww" + each("1", "2"))
+  expect seeded_game(7).look_after("w1wtttttwww" + each("1", "2")).advice()
     == ("the rest needs ≥ 49.7", "the rest needs ≤ 3.2")
 }
 
 test "there's no advice once the last layer is dumped, but there's still a forecast" {
-  var game = game_of(Shift.from_seed(7))
+  var game = seeded_game(7)
   screen = game.look_after("w1wtttttwwwwz")
-  expect screen.text(55, 11, 25) == "" and screen.text(55, 12, 25) == ""
+  expect screen.advice() == ("", "")
   expect screen.text(19, 11, 11) == "65.8" and screen.text(19, 12, 11) == "7.6"
   expect screen.text(19, 13, 61) == "$23,088 for 481 t as it stands"
 }
 
 test "a short train that nothing more can reach gets no advice, and is paid for what it has" {
-  expect advice_after(7, "wwttttwwwwww") == ("", "")
+  expect seeded_game(7).look_after("wwttttwwwwww").advice() == ("", "")
 
-  var game = game_of(Shift.from_seed(7))
+  var game = seeded_game(7)
   expect game.press("wwttttwwwwww\r").contains("= $30,800")
 }
 
 test "a receipt shows what the train really held, and what that pays" {
-  on_spec = screen_after("wwttttwwwwww\r")
+  on_spec = sample_game().press("wwttttwwwwww\r")
   expect on_spec.contains("Iron       62.3            ≥ 62.0")
   expect on_spec.contains("Impurity    4.5            ≤ 5.0")
   expect on_spec.contains("On spec") and on_spec.contains("338 t × $100 = $33,800")
   expect on_spec.contains("Earned $33,800")
 
-  off_spec = screen_after("ttwwwwwwwwww\r")
+  off_spec = sample_game().press("ttwwwwwwwwww\r")
   expect off_spec.contains("loses $34 a ton") and off_spec.contains("163 t × $66 = $10,758")
-  expect screen_after("wwwwwwwwwwww\r").contains("It left empty")
+  expect sample_game().press("wwwwwwwwwwww\r").contains("It left empty")
 }
 
 test "the train rolls away, and no truck moves until the receipt is closed" {
@@ -202,7 +196,7 @@ test "the train rolls away, and no truck moves until the receipt is closed" {
 const whole_shift = "wwttt1awwwwww\r\r2t3wwwwwwwww\r\r"
 
 test "the report accounts for every dollar, ton and kilogram" {
-  report = screen_after(whole_shift)
+  report = sample_game().press(whole_shift)
   for line in [
     "1 Standard            338    62.3 (62.0)         4.5 (5.0)         $33,800",
     "2 Premium              94    67.1 (64.0)         4.5 (4.0)         $11,280",
@@ -231,7 +225,7 @@ test "after the report, r replays the shift and n starts a new one" {
 }
 
 test "a mixed shift has the ordinary trucks, but for every third" {
-  var mixed = seventh_shift(:mixed), ordinary = seventh_shift()
+  var mixed = seeded_game(7, :mixed), ordinary = seeded_game(7)
   (screen, usual) = (mixed.look_after(""), ordinary.look_after(""))
   expect [2, 4, 5].map(row => screen.text(32, row, 12)) == ["▗█#3 99t", "52–70", "1–9"]
   for row in 2..=5 {
@@ -249,13 +243,13 @@ test "a mixed shift has the ordinary trucks, but for every third" {
 const six_trains = "ttttttttwwww\r\r".repeat(6)
 
 test "every screen of a mixed shift says so in its title" {
-  var game = seventh_shift(:mixed)
+  var game = seeded_game(7, :mixed)
   title = game.look_after(each("", "?", "wwwwwwwwwwww\r", six_trains)).line(0)
   expect title.starts_with("WHERE THIS TRUCK DUMPS Mixed shift 7 Earned $")
 }
 
 test "after a mixed shift's report, r and n both start a mixed shift" {
-  var game = seventh_shift(:mixed)
+  var game = seeded_game(7, :mixed)
   expect game.press(six_trains + "r").contains("Mixed shift 7 ")
   expect game.app.shift == Shift.from_seed(7, :mixed)
 
@@ -265,19 +259,22 @@ test "after a mixed shift's report, r and n both start a mixed shift" {
 }
 
 test "the help gives the rules, and takes no move" {
-  expect screen_after("?").contains("A train has 8 wagons, and is due to leave every 12 trucks.")
-  expect screen_after("t?tw1" + each("\r", "\x1b", "?")) == screen_after("t")
+  expect sample_game()
+    .press("?")
+    .contains("A train has 8 wagons, and is due to leave every 12 trucks.")
+  expect sample_game().press("t?tw1" + each("\r", "\x1b", "?")) == sample_game().press("t")
 }
 
 test "Space turns the help's page, and the others are like the first in taking no move" {
-  expect screen_after("? ").contains("Every third truck shows")
-  expect screen_after("?  ").contains("A load that misses the grade may still do")
-  expect screen_after(each("?   ", "? ??", "?  ??")) == screen_after("?")
-  expect screen_after(each("t? tw1", "t?  tw1") + each("\r", "\x1b", "?")) == screen_after("t")
+  expect sample_game().press("? ").contains("Every third truck shows")
+  expect sample_game().press("?  ").contains("A load that misses the grade may still do")
+  expect sample_game().press(each("?   ", "? ??", "?  ??")) == sample_game().press("?")
+  expect sample_game().press(each("t? tw1", "t?  tw1") + each("\r", "\x1b", "?"))
+    == sample_game().press("t")
 }
 
 test "m on any page of the rules switches the ground, and keeps the seed" {
-  var game = seventh_shift(), mixed = seventh_shift(:mixed), ordinary = seventh_shift()
+  var game = seeded_game(7), mixed = seeded_game(7, :mixed), ordinary = seeded_game(7)
   to_rules = each("?", "? ", "?  ", "a\r?")
   expect game.look_after(to_rules).line(23).contains(" m mixed ground ")
   expect game.press("m") == mixed.press(to_rules) and game.app.shift == mixed.app.shift
@@ -286,7 +283,7 @@ test "m on any page of the rules switches the ground, and keeps the seed" {
 }
 
 test "m does nothing in the control room, and isn't offered once the shift has begun" {
-  var game = seventh_shift(each(Ground.all))
+  var game = seeded_game(7, each(Ground.all))
   before = game.press(each("", "t?", "w? ", "1z?", "r\r?", "r3\r? "))
   app = game.app
   expect not before.contains("  m mixed") and not before.contains("  m ordinary")
@@ -294,7 +291,7 @@ test "m does nothing in the control room, and isn't offered once the shift has b
 }
 
 test "m still works after a rush that was refused, and in a replayed shift" {
-  var game = seventh_shift()
+  var game = seeded_game(7)
   expect game.press(each("r9\r", six_trains + "r") + "?m").contains("Mixed shift 7 ")
 }
 
@@ -307,8 +304,8 @@ fn has_quit_after(typed: Str) -> Bool {
 test "q asks first if there's a shift to lose" {
   expect has_quit_after("q") and has_quit_after(whole_shift + "q") and has_quit_after("tqy")
   expect not has_quit_after(each("tq", "tqq", "tqny", "ty"))
-  expect screen_after("tq").contains("Walk off this shift?")
-  expect screen_after("tqtw1" + each("n", "\x1b")) == screen_after("t")
+  expect sample_game().press("tq").contains("Walk off this shift?")
+  expect sample_game().press("tqtw1" + each("n", "\x1b")) == sample_game().press("t")
 }
 
 test "q asks first on a receipt too, and in the help" {
@@ -316,7 +313,7 @@ test "q asks first on a receipt too, and in the help" {
 }
 
 test "q asks first on the last receipt, and quits at once on the report" {
-  var game = game_of(Shift.from_seed(7))
+  var game = seeded_game(7)
   receipt = game.press("ttttttttwwww\r\r".repeat(5) + "ttttttttwwww\r")
   expect receipt.contains("Train 6 is away")
   expect game.press("q").contains("Walk off this shift?") and not game.session.has_quit()
@@ -340,7 +337,7 @@ fn does_q_ask(app: App, size: (Int, Int)) -> Bool {
 // This goes by what the player has seen, and tries q after every key, in a small terminal too.
 test "q asks from the first truck or rush until the report is shown, and at no other time" {
   var rng = random.new(each(0..3))
-  var game = game_of(Shift.from_seed(rng.below(1000)))
+  var game = seeded_game(rng.below(1000))
   var has_begun = false, has_seen_report = false
   while not has_seen_report {
     screen = game.press(random_key(edit rng))
@@ -362,7 +359,7 @@ test "a terminal that's too small says so, and takes no move until it's larger" 
   game.session.resize(each((79, 24), (80, 23)))
   expect game.press("t").contains("at least 80 by 24")
   game.session.resize((80, 24))
-  expect game.press("") == screen_after("")
+  expect game.press("") == sample_game().press("")
 }
 
 test "a larger terminal has the game in its middle" {
@@ -420,7 +417,7 @@ test "no figure or color gives away a result that isn't due" (
 
 test "random keys reach the report, and every screen on the way can be drawn" {
   var rng = random.new(each(0..5))
-  var game = game_of(Shift.from_seed(rng.below(1000)))
+  var game = seeded_game(rng.below(1000))
   while game.app.screen is not :report { _ = game.press(random_key(edit rng)) }
 
   expect game.press("").contains("Where it all went")
@@ -436,13 +433,13 @@ const report_screen: Str = embed "golden/report.txt"
 
 // The other tests read figures. These pin the labels, the keys and the rules' own numbers.
 test "each screen is as its picture in golden/ shows it" {
-  expect screen_after("?").lines() == help_screen.lines()
-  expect screen_after("? ").lines() == second_help_screen.lines()
-  expect screen_after("?  ").lines() == third_help_screen.lines()
-  expect screen_after("wwttt1awwwwww\r").lines() == receipt_screen.lines()
-  expect screen_after("wwttt1awwwwww\r\r2t23t12wt").lines() == control_room_screen.lines()
-  expect screen_after("1tr\rr1\rr").lines() == question_screen.lines()
-  expect screen_after(whole_shift).lines() == report_screen.lines()
+  expect sample_game().press("?").lines() == help_screen.lines()
+  expect sample_game().press("? ").lines() == second_help_screen.lines()
+  expect sample_game().press("?  ").lines() == third_help_screen.lines()
+  expect sample_game().press("wwttt1awwwwww\r").lines() == receipt_screen.lines()
+  expect sample_game().press("wwttt1awwwwww\r\r2t23t12wt").lines() == control_room_screen.lines()
+  expect sample_game().press("1tr\rr1\rr").lines() == question_screen.lines()
+  expect sample_game().press(whole_shift).lines() == report_screen.lines()
 }
 
 test "the help writes each color's meaning in that color" {

@@ -1,0 +1,72 @@
+// Helpers that play the game by its keys, with no terminal. Nothing here uses the game's own list
+// of keys, so a slip in that can't hide.
+import extra/term_ui as ui
+import extra/tui { Frame }
+import ./app { App }
+import ./contract { Contract }
+import ./model { Model }
+import ./pit { Ground }
+import ./samples { load }
+import ./screens { Screen }
+import ./shift { Move, Shift }
+import ./view
+
+pub data Game { app: App, session: ui.Session }
+
+// In the control room of the shift that `--seed` would dig.
+pub fn seeded_game(seed: Int, ground: Ground = :ordinary) -> Game {
+  Game { app: App(seed, ground), session: ui.Session.new((80, 24)) }
+}
+
+// In the control room of any shift. Its title calls it shift 7.
+pub fn game_of(shift: Shift) -> Game {
+  Game { app: App { seed: 7, shift }, session: ui.Session.new((80, 24)) }
+}
+
+// A made-up shift of two trains. Load n weighs 80 + n tons, and has 4.5 impurity. Its iron is
+// 60.1 + n/2, up to 71.0.
+pub fn sample_game() -> Game {
+  dug = List.filled_by(24, at => load(at + 1, tons: 81 + at, iron: min(606 + 5 * at, 710)))
+  game_of(Shift(dug, [Contract.standard, Contract.premium]))
+}
+
+pub fn Game.render(edit self) -> Frame {
+  @session.render((edit provider) => with ui.View = edit provider { view.show(edit @app) })
+}
+
+// Returns the text on the screen after these keys.
+pub fn Game.press(edit self, typed: Str) -> Text {
+  @session.send_keys(typed)
+  @render().text()
+}
+
+// The same, but with each cell's style.
+pub fn Game.look_after(edit self, typed: Str) -> Screen {
+  @session.send_keys(typed)
+  Screen(@render())
+}
+
+// As README.md lists them.
+pub fn keys_for(move: Move) -> Text {
+  match move {
+    :tip(:train) => "t"
+    :tip(:pile(pile)) => ["1", "2", "3"][pile]
+    :tip(:dump) => "w"
+    :reclaim(pile, :train) => ["a", "s", "d"][pile]
+    :reclaim(pile, :dump) => ["z", "x", "c"][pile]
+    :send_train => "\r"
+    :rush(number) => "r{number}\r"
+  }
+}
+
+// Types these moves, and calls `check` with the control room at the start and after each one.
+pub fn watch_control_room(shift: Shift, moves: [Move], check: fn(Screen, Model)) {
+  var game = game_of(shift), model = Model(shift)
+  check(game.look_after(""), model)
+  for move in moves {
+    keys = keys_for(move)
+    has_receipt = model.play(move) and move is :send_train
+    screen = game.look_after(if has_receipt { "\r\r" } else { keys })
+    if not model.is_over() { check(screen, model) }
+  }
+}
