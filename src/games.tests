@@ -4,7 +4,7 @@ import extra/term_ui as ui
 import extra/tui { Frame }
 import ./app { App }
 import ./contract { Contract }
-import ./model { Model }
+import ./model { Model, random_moves }
 import ./pit { Ground }
 import ./samples { load }
 import ./screens { Screen }
@@ -59,14 +59,41 @@ pub fn keys_for(move: Move) -> Text {
   }
 }
 
+// A game and its model, which have both had these moves.
+pub data Run { game: Game, model: Model, moves: List<Move> = [] }
+
+pub fn Run.new(shift: Shift, moves: [Move] = []) -> Run {
+  var run = Run { game: game_of(shift), model: Model(shift) }
+  for move in moves { _ = run.play(move) }
+  _ = run.game.render()
+  run
+}
+
+// The first of a seed's random moves, which never finish its shift.
+pub fn Run.part_way(seed: Int, ground: Ground, length: Int) -> Run {
+  moves = random_moves(seed, [])
+  Run(Shift.from_seed(seed, ground), moves[..length % moves.size])
+}
+
+// Types a move, which the game takes in when it's next drawn. If a train leaves, this closes its
+// receipt, and returns it.
+pub fn Run.play(edit self, move: Move) -> Screen? {
+  @moves.push(move)
+  @game.session.send_keys(keys_for(move))
+  has_left = @model.play(move) and move is :send_train
+  if not has_left { return none }
+  receipt = @game.look_after("")
+  @game.session.send_keys("\r")
+  receipt
+}
+
 // Types these moves, and calls `check` with the control room at the start and after each one.
 pub fn watch_control_room(shift: Shift, moves: [Move], check: fn(Screen, Model)) {
-  var game = game_of(shift), model = Model(shift)
-  check(game.look_after(""), model)
+  var run = Run(shift)
+  check(run.game.look_after(""), run.model)
   for move in moves {
-    keys = keys_for(move)
-    has_receipt = model.play(move) and move is :send_train
-    screen = game.look_after(if has_receipt { "\r\r" } else { keys })
-    if not model.is_over() { check(screen, model) }
+    _ = run.play(move)
+    screen = run.game.look_after("")
+    if not run.model.is_over() { check(screen, run.model) }
   }
 }

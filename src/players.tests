@@ -19,8 +19,8 @@ pub fn Player.play_shift(self, seed: Int, ground: Ground = :ordinary) -> Shift {
 }
 
 // The moves that the player makes in that shift.
-pub fn Player.moves(self, seed: Int) -> List<Move> {
-  var shift = Shift.from_seed(seed), moves = List<Move>()
+pub fn Player.moves(self, seed: Int, ground: Ground = :ordinary) -> List<Move> {
+  var shift = Shift.from_seed(seed, ground), moves = List<Move>()
   while not shift.is_over() {
     move = @choose(shift)
     shift.play(move)

@@ -1,5 +1,5 @@
 // Each receipt of a whole shift, and then the report, has to show just what the model says.
-import ./games { game_of, keys_for }
+import ./games { Run, game_of, keys_for }
 import ./model { Model, random_moves, weigh }
 import ./pit { Ground }
 import ./players { Player }
@@ -92,17 +92,12 @@ fn expect_rank(screen: Screen, earnings: Int) {
 }
 
 fn expect_receipts_and_report(seed: Int, moves: [Move], ground: Ground = :ordinary) {
-  shift = Shift.from_seed(seed, ground)
-  var game = game_of(shift), model = Model(shift), typed = ""
+  var run = Run(Shift.from_seed(seed, ground))
   for move in moves {
-    typed.add(keys_for(move))
-    if model.play(move) and move is :send_train {
-      expect_receipt(game.look_after(typed), model)
-      typed = "\r"
-    }
+    if run.play(move) is some(receipt) { expect_receipt(receipt, run.model) }
   }
 
-  report = game.look_after(typed)
+  (report, model) = (run.game.look_after(""), run.model)
   report.expect_title_bar(model)
   expect_takings(report, model)
   expect_accounts(report, model)

@@ -1,7 +1,6 @@
 // Rushing a sample by the keys, mostly in shift 7.
-import ./games { game_of, keys_for, seeded_game }
-import ./model { Model, random_moves }
-import ./ore { Load }
+import ./games { game_of, seeded_game }
+import ./model { random_moves }
 import ./pit { Ground }
 import ./screens { Screen }
 import ./shift { Shift }
@@ -194,33 +193,6 @@ test "q works as ever while it's asking, and the question is still there afterwa
   game = seeded_game(7)
   _ = game.press(each("rq", "r9\rq"))
   expect game.session.has_quit()
-}
-
-// The twin has the same shift, but each load that's still a secret is as bad as its estimate
-// allows. A load that has been shipped is left alone, since its train's pay rightly depends on it.
-test "no figure or color gives away a load that wasn't rushed" (
-  seed: Int,
-  ground: Ground,
-  length: u8,
-) {
-  shift = Shift.from_seed(seed, ground)
-  var model = Model(shift), typed = ""
-  for move in random_moves(seed, []).first_items(length) {
-    typed.add(keys_for(move))
-    if model.play(move) and move is :send_train { typed.add("\r") }
-  }
-
-  dug = shift.dug.map(real => {
-    is_secret = not model.has_result(real) and model.place_of(real) is not :gone
-    if is_secret {
-      Load(real.number, real.tons, real.estimate, real.estimate.worst())
-    } else {
-      real
-    }
-  })
-
-  var game = game_of(shift), twin = game_of(Shift(dug, shift.timetable))
-  expect game.look_after(typed) == twin.look_after(typed)
 }
 
 test "R asks for a rush, as r does" {

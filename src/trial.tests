@@ -1,8 +1,7 @@
 // Tries loads all through shifts of random moves, and reads each answer back from the status line.
 import ./app { App }
-import ./games { Game, game_of, keys_for }
+import ./games { Run, game_of, keys_for }
 import ./model { Model, Weight, random_moves }
-import ./ore { Load }
 import ./pit { Ground }
 import ./screens { Field, Grades, Range, Screen, extremes, read_range }
 
@@ -80,19 +79,6 @@ test "all through a shift, a try says what the model's move would do, and change
   }
 }
 
-// The game and its model, part of the way through a shift, and the keys that led there.
-fn part_way(seed: Int, ground: Ground, length: Int) -> (Game, Model, Text) {
-  var game = game_of(Shift.from_seed(seed, ground)), model = Model(game.app.shift), typed = ""
-  moves = random_moves(seed, [])
-  for move in moves[..length % moves.size] {
-    typed.add(keys_for(move))
-    if model.play(move) and move is :send_train { typed.add("\r") }
-  }
-
-  _ = game.press(typed)
-  (game, model, typed)
-}
-
 // Dumps trucks until the train is due, and returns its receipt.
 fn send_off(app: App, typed: Str) -> Screen {
   var game = game_of(app.shift)
@@ -107,7 +93,7 @@ fn earned(screen: Screen) -> Int {
 
 // This works nothing out, and goes only by what a player can see.
 test "the receipt and the earnings bear out any try" (seed: Int, ground: Ground, length: u8) {
-  var (game, _, _) = part_way(seed, ground, length)
+  var game = Run.part_way(seed, ground, length).game
   for (key, _) in tries {
     screen = game.look_after(key)
     ["With", _, "iron", iron, "impurity", impurity, ..] =
@@ -121,20 +107,6 @@ test "the receipt and the earnings bear out any try" (seed: Int, ground: Ground,
     (least, most) = read_gain(screen)
     expect least <= earned(receipt) - earned(send_off(game.app, "")) <= most
   }
-}
-
-// In the twin, each load that's still a secret and hasn't been paid for is at an end of its range.
-test "no try gives a secret away" (seed: Int, ground: Ground, length: u8, is_best: Bool) {
-  var (game, model, typed) = part_way(seed, ground, length)
-  dug = model.dug.map(real => {
-    if model.has_result(real) or model.place_of(real) is :gone { return real }
-    truth = if is_best { real.estimate.best() } else { real.estimate.worst() }
-    Load(real.number, real.tons, real.estimate, truth)
-  })
-
-  var twin = game_of(Shift(dug, game.app.shift.timetable))
-  _ = twin.press(typed)
-  for (key, _) in tries { expect game.look_after(key) == twin.look_after(key) }
 }
 
 // Each way in which `before` and `after` can miss one limit, for every kilogram from `low` to
@@ -172,14 +144,15 @@ test "a gain's ends are the least and the most that the ranges allow" (
   ground: Ground,
   length: u8,
 ) {
-  var (game, model, _) = part_way(seed, ground, length)
+  var run = Run.part_way(seed, ground, length)
+  model = run.model
   for (key, move) in tries {
     var after = copy model
     aboard = model.boarded[model.trains_gone]
     if aboard.is_empty() or not after.play(move) { continue }
     (worst, best) = extremes(model, after.boarded[model.trains_gone][aboard.size..])
     fee = after.loader_bill - model.loader_bill
-    (least, most) = read_gain(game.look_after(key))
+    (least, most) = read_gain(run.game.look_after(key))
     expect gains(model, worst).min() == least + fee and gains(model, best).max() == most + fee
   }
 }

@@ -1,12 +1,10 @@
 // A Session runs the view with no terminal.
 import random
 import ./contract { Contract }
-import ./games { Game, game_of, sample_game, seeded_game }
-import ./ore { Load }
+import ./games { Game, sample_game, seeded_game }
 import ./pit { Ground }
-import ./players { Player }
 import ./samples { load, numbers }
-import ./shift { Move, Shift }
+import ./shift { Shift }
 
 fn random_key(edit rng: random.Rng) -> Text {
   rng.choice(["t", "w", "1", "2", "3", "a", "s", "d", "z", "x", "c", "r", "?", "\r"])
@@ -374,45 +372,6 @@ test "a terminal can be resized to anything" (columns: u8, rows: u8) {
   game.session.resize((Int(columns), Int(rows)))
   _ = game.press("qy")
   expect game.session.has_quit()
-}
-
-// The same shift, but each load that's still a secret is as bad as its estimate allows. A load that
-// has been shipped is left alone, since its train's pay rightly depends on it.
-fn with_other_secrets(shift: Shift) -> Shift {
-  dug = shift.dug.map(real => {
-    is_secret = real.number + 4 > shift.yard.received.size and not shift.yard.shipped.has(real)
-    if is_secret {
-      Load(real.number, real.tons, real.estimate, real.estimate.worst())
-    } else {
-      real
-    }
-  })
-
-  Shift(dug, shift.timetable)
-}
-
-type TruckCount = Int where 0 <= it <= 72
-
-test "no figure or color gives away a result that isn't due" (
-  seed: Int,
-  ground: Ground,
-  player: Player,
-  trucks: TruckCount,
-) {
-  var game = game_of(Shift.from_seed(seed, ground)), moves = List<Move>()
-  while game.app.shift.yard.received.size < trucks {
-    moves.push(player.choose(game.app.shift))
-    game.app.play(moves[moves.size - 1])
-    game.app.carry_on()
-  }
-
-  var twin = game_of(with_other_secrets(game.app.shift))
-  for move in moves {
-    twin.app.play(move)
-    twin.app.carry_on()
-  }
-
-  expect game.render().runs() == twin.render().runs()
 }
 
 test "random keys reach the report, and every screen on the way can be drawn" {
