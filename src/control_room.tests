@@ -1,5 +1,6 @@
-// After every key of a whole shift, each panel has to show just what the model says.
-import ./games { watch_control_room }
+// After every key of a whole shift, each panel has to show just what the model says. Examples
+// follow.
+import ./games { sample_game, watch_control_room }
 import ./model { Model, Place, random_moves, weigh }
 import ./pit { Ground }
 import ./screens { Field, Screen, known, money, percent }
@@ -135,4 +136,66 @@ test "the control room shows each load, figure and color where the model has it"
       expect_tally(screen, model)
     },
   )
+}
+
+test "a buried layer shows its estimate until its result arrives" {
+  expect sample_game().press("1111").contains("#1   81t 60–63  4–7")
+  expect not sample_game().press("1111").contains("60.6")
+  expect sample_game().press("11111").contains("#1   81t 60.6   4.5")
+}
+
+test "a result says where its load is now" {
+  expect sample_game().press("t2wwwww").contains("#1  60.6   4.5 train")
+  expect sample_game().press("t2wwwww").contains("#2  61.1   4.5 pile 2")
+  expect sample_game().press("t2wwwww").contains("#3  61.6   4.5 dump")
+  expect sample_game().press("wwwwwwwtwwww\r\r").contains("#8  64.1   4.5 shipped")
+}
+
+test "the tons add up on the screen" {
+  expect sample_game()
+    .press("twwwwwwwwwww\r\rt12")
+    .contains("Tons tipped 1,320 = train 93 + piles 189 + dump 957 + shipped 81")
+}
+
+test "a refusal is explained until the next move" {
+  expect sample_game().press("a").contains("That pile is empty.")
+  expect not sample_game().press("a3").contains("That pile is empty.")
+  expect sample_game().press("a3").contains("#1 → pile 3")
+}
+
+fn sample_status(typed: Str) -> Text { sample_game().look_after(typed).status() }
+
+test sample_status {
+  ""                      => ""
+  "tw"                    => "#2 → dump"
+  "wt"                    => "#2 → train"
+  "123"                   => "#3 → pile 3"
+  "1122a"                 => "#2 → train"
+  "1122xx"                => "#3 → dump"
+  "1s"                    => "That pile is empty."
+  "222222"                => "That pile is full."
+  "ttttttttt"             => "The train is full."
+  "3ttttttttd"            => "The train is full."
+  "t\r"                   => "The train isn't due to leave yet."
+  "wwwwwwwwwww"           => "#11 → dump"
+  "wwwwwwwwwwww"          => "The train is due. Press Enter to send it."
+  "wwwwwwwwwwww1"         => "The trucks have to wait. Press Enter to send the train."
+  "wwwwwwwwwwww\r\r"      => ""
+  "tr\r"                  => "#2 was rushed, for $500."
+  "wwwwwwwwwwwwr\r"       => "The train is due. Press Enter to send it."
+  "wwwwwwwwwwwwr12\r"     => "That load has been dumped."
+  "wwwwwwwwwwwt\r\rr12\r" => "That load has been shipped."
+}
+
+test "a refusal is red, and the call to send the train is yellow" {
+  var game = sample_game()
+  expect game.look_after("a").color(0, 22, 80) == :red
+  expect game.look_after("wwwwwwwwwwww").color(0, 22, 80) == :yellow
+}
+
+test "a train that's due offers a top-up only if one is possible" {
+  expect sample_game().press("1wwwwwwwwwww").contains("Top it up from the piles")
+  expect sample_game()
+    .press(each("1ttttttttwww", "twwwwwwwwwww"))
+    .contains("The train is due. Press Enter")
 }

@@ -1,5 +1,6 @@
 // Helpers that play the game by its keys, with no terminal. Nothing here uses the game's own list
 // of keys, so a slip in that can't hide.
+import random
 import extra/term_ui as ui
 import extra/tui { Frame }
 import ./app { App }
@@ -96,4 +97,15 @@ pub fn watch_control_room(shift: Shift, moves: [Move], check: fn(Screen, Model))
     screen = run.game.look_after("")
     if not run.model.is_over() { check(screen, run.model) }
   }
+}
+
+// The keys that play the sample game as far as its report.
+pub const whole_sample = "wwttt1awwwwww\r\r2t3wwwwwwwww\r\r"
+
+// The keys that play any seeded game as far as its report, with every train full.
+pub const six_trains = "ttttttttwwww\r\r".repeat(6)
+
+pub fn random_key(edit rng: random.Rng) -> Text {
+  rng.choice(["t", "w", "1", "2", "3", "a", "s", "d", "z", "x", "c", "r", "?", "\r"])
+    else panic("there are keys")
 }

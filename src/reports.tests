@@ -1,5 +1,6 @@
 // Each receipt of a whole shift, and then the report, has to show just what the model says.
-import ./games { Run, game_of, keys_for }
+// Examples follow.
+import ./games { Run, game_of, keys_for, sample_game, whole_sample }
 import ./model { Model, random_moves, weigh }
 import ./pit { Ground }
 import ./players { Player }
@@ -142,4 +143,58 @@ test "a train keeps its own loads, in order, as it rolls to the left" {
     game.session.advance(25ms)
     game.look_after("").expect_wagons(-rolled, model.boarded[0], model)
   }
+}
+
+test "a receipt shows what the train really held, and what that pays" {
+  on_spec = sample_game().press("wwttttwwwwww\r")
+  expect on_spec.contains("Iron       62.3            ≥ 62.0")
+  expect on_spec.contains("Impurity    4.5            ≤ 5.0")
+  expect on_spec.contains("On spec") and on_spec.contains("338 t × $100 = $33,800")
+  expect on_spec.contains("Earned $33,800")
+
+  off_spec = sample_game().press("ttwwwwwwwwww\r")
+  expect off_spec.contains("loses $34 a ton") and off_spec.contains("163 t × $66 = $10,758")
+  expect sample_game().press("wwwwwwwwwwww\r").contains("It left empty")
+}
+
+test "the train rolls away, and no truck moves until the receipt is closed" {
+  var game = sample_game()
+  expect game.press("twwwwwwwwwww\rtw1").contains("#1   81t")
+  for _ in 0..train_panel.train_width {
+    game.session.advance(25ms)
+    _ = game.press("")
+  }
+
+  expect not game.press("").contains("▀") and game.session.next_timeout() is none
+  expect game.app.shift.line().size == 12
+  expect game.press("\r").contains("Train 2 of 2")
+}
+
+test "the report accounts for every dollar, ton and kilogram" {
+  report = sample_game().press(whole_sample)
+  for line in [
+    "1 Standard            338    62.3 (62.0)         4.5 (5.0)         $33,800",
+    "2 Premium              94    67.1 (64.0)         4.5 (4.0)         $11,280",
+    "Loader's bill                                                        -$258",
+    "Lab's bill                                                              $0",
+    "Earned                                                             $44,822",
+    "Shipped               432        273,842            19,440",
+    "Left on the piles     188        126,158             8,460",
+    "Dumped              1,600      1,076,856            72,000",
+    "Dug                 2,220      1,476,856            99,900",
+    "★☆☆☆☆  Greenhorn",
+  ] {
+    expect report.contains(line)
+  }
+}
+
+test "after the report, r replays the shift and n starts a new one" {
+  var game = sample_game()
+  _ = game.press(whole_sample + "r")
+  expect game.app.shift == Shift.from_seed(7)
+
+  game = sample_game()
+  Random.below.answer_next(41)
+  expect game.press(whole_sample + "n").contains("Shift 42 ")
+  expect game.app.shift == Shift.from_seed(42)
 }

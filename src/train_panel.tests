@@ -1,6 +1,7 @@
-// After every key of a whole shift, the train has to show just what the model says.
+// After every key of a whole shift, the train has to show just what the model says. Examples
+// follow.
 import extra/tui { Color }
-import ./games { watch_control_room }
+import ./games { sample_game, watch_control_room }
 import ./model { Model, random_moves, weigh }
 import ./pit { Ground }
 import ./players { Player }
@@ -153,4 +154,22 @@ test "and so does a train of the pit's very best ore, or of its worst" {
   shift = Shift(dug, List.filled(6, Contract.standard))
   moves = List.filled(each(0, 6), Move.tip(:dump)) + List.filled(8, Move.tip(:train))
   watch_control_room(shift, moves, expect_train)
+}
+
+test "the train shows a range that narrows as its results arrive" {
+  rough = sample_game().press("tt")
+  expect rough.contains("≥ 62.0   60.5–63.5  ····■■■■■■■■│■■■■■■■■····  the rest needs ≥ 62.0")
+  expect rough.contains("≤ 5.0    4–7        ··■■■■■■■■■■│■■■■■■······  the rest needs ≤ 4.8")
+  expect rough.contains("$3,260–$16,300 for 163 t")
+
+  exact = sample_game().press("ttwwww")
+  expect exact.contains("≥ 62.0   60.8       ······■·····│············  the rest needs ≥ 62.4")
+  expect exact.contains("≤ 5.0    4.5        ············│··■·········  the rest needs ≤ 5.1")
+  expect exact.contains("$10,758 for 163 t")
+}
+
+test "a blend that's off the gauge shows as an arrow" {
+  expect sample_game()
+    .press("wwwwwwwwwwww\r\rwwwwwwwwwt")
+    .contains("71–74      ············│···········▶")
 }

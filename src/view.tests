@@ -1,226 +1,8 @@
 // A Session runs the view with no terminal.
 import random
-import ./contract { Contract }
-import ./games { Game, sample_game, seeded_game }
+import ./games { Game, random_key, sample_game, seeded_game, six_trains, whole_sample }
 import ./pit { Ground }
-import ./samples { load, numbers }
 import ./shift { Shift }
-
-fn random_key(edit rng: random.Rng) -> Text {
-  rng.choice(["t", "w", "1", "2", "3", "a", "s", "d", "z", "x", "c", "r", "?", "\r"])
-    else panic("there are keys")
-}
-
-test "each key sends a load to its own place" {
-  var game = sample_game()
-  _ = game.press("tw111222333asdzxc")
-  yard = game.app.shift.yard
-  expect numbers(yard.train) == [1, 5, 8, 11] and numbers(yard.dump) == [2, 4, 7, 10]
-  expect yard.piles.map(pile => numbers(pile)) == [[3], [6], [9]]
-}
-
-test "a buried layer shows its estimate until its result arrives" {
-  expect sample_game().press("1111").contains("#1   81t 60–63  4–7")
-  expect not sample_game().press("1111").contains("60.6")
-  expect sample_game().press("11111").contains("#1   81t 60.6   4.5")
-}
-
-test "a result says where its load is now" {
-  expect sample_game().press("t2wwwww").contains("#1  60.6   4.5 train")
-  expect sample_game().press("t2wwwww").contains("#2  61.1   4.5 pile 2")
-  expect sample_game().press("t2wwwww").contains("#3  61.6   4.5 dump")
-  expect sample_game().press("wwwwwwwtwwww\r\r").contains("#8  64.1   4.5 shipped")
-}
-
-test "the tons add up on the screen" {
-  expect sample_game()
-    .press("twwwwwwwwwww\r\rt12")
-    .contains("Tons tipped 1,320 = train 93 + piles 189 + dump 957 + shipped 81")
-}
-
-test "a refusal is explained until the next move" {
-  expect sample_game().press("a").contains("That pile is empty.")
-  expect not sample_game().press("a3").contains("That pile is empty.")
-  expect sample_game().press("a3").contains("#1 → pile 3")
-}
-
-fn sample_status(typed: Str) -> Text { sample_game().look_after(typed).status() }
-
-test sample_status {
-  ""                      => ""
-  "tw"                    => "#2 → dump"
-  "wt"                    => "#2 → train"
-  "123"                   => "#3 → pile 3"
-  "1122a"                 => "#2 → train"
-  "1122xx"                => "#3 → dump"
-  "1s"                    => "That pile is empty."
-  "222222"                => "That pile is full."
-  "ttttttttt"             => "The train is full."
-  "3ttttttttd"            => "The train is full."
-  "t\r"                   => "The train isn't due to leave yet."
-  "wwwwwwwwwww"           => "#11 → dump"
-  "wwwwwwwwwwww"          => "The train is due. Press Enter to send it."
-  "wwwwwwwwwwww1"         => "The trucks have to wait. Press Enter to send the train."
-  "wwwwwwwwwwww\r\r"      => ""
-  "tr\r"                  => "#2 was rushed, for $500."
-  "wwwwwwwwwwwwr\r"       => "The train is due. Press Enter to send it."
-  "wwwwwwwwwwwwr12\r"     => "That load has been dumped."
-  "wwwwwwwwwwwt\r\rr12\r" => "That load has been shipped."
-}
-
-test "a refusal is red, and the call to send the train is yellow" {
-  var game = sample_game()
-  expect game.look_after("a").color(0, 22, 80) == :red
-  expect game.look_after("wwwwwwwwwwww").color(0, 22, 80) == :yellow
-}
-
-// This knows nothing of the rules or the keys, and goes only by what a player can see.
-test "the keys under a pile take the layer that's shown on top of it, and no other" {
-  var game = sample_game()
-  before = game.look_after("12312312323")
-  column = each(0, 20, 40)
-  [to_train, "train", to_dump, "dump"] =
-    before.text(column, 20, 20).words().list() else panic("a pile has two keys")
-  top_row = [15, 16, 17, 18, 19].first_where(row => before.text(column, row, 1) == "#")
-    else panic("the pile has a layer")
-
-  is_for_train = each(true, false)
-  after = game.look_after(if is_for_train { to_train } else { to_dump })
-  expect after.text(9, 7, 8) == if is_for_train { before.text(column, top_row, 8) } else { "▌ ▐" }
-  for row in 15..=19 {
-    for left in [0, 20, 40] {
-      was_taken = (left, row) == (column, top_row)
-      expect after.text(left, row, 20)
-        == if was_taken { "········" } else { before.text(left, row, 20) }
-    }
-  }
-}
-
-test "a train that's due offers a top-up only if one is possible" {
-  expect sample_game().press("1wwwwwwwwwww").contains("Top it up from the piles")
-  expect sample_game()
-    .press(each("1ttttttttwww", "twwwwwwwwwww"))
-    .contains("The train is due. Press Enter")
-}
-
-test "the train shows a range that narrows as its results arrive" {
-  rough = sample_game().press("tt")
-  expect rough.contains("≥ 62.0   60.5–63.5  ····■■■■■■■■│■■■■■■■■····  the rest needs ≥ 62.0")
-  expect rough.contains("≤ 5.0    4–7        ··■■■■■■■■■■│■■■■■■······  the rest needs ≤ 4.8")
-  expect rough.contains("$3,260–$16,300 for 163 t")
-
-  exact = sample_game().press("ttwwww")
-  expect exact.contains("≥ 62.0   60.8       ······■·····│············  the rest needs ≥ 62.4")
-  expect exact.contains("≤ 5.0    4.5        ············│··■·········  the rest needs ≤ 5.1")
-  expect exact.contains("$10,758 for 163 t")
-}
-
-test "a blend that's off the gauge shows as an arrow" {
-  expect sample_game()
-    .press("wwwwwwwwwwww\r\rwwwwwwwwwt")
-    .contains("71–74      ············│···········▶")
-}
-
-test "the advice says when one wagon can't save the train" {
-  var game = sample_game()
-  game.app.shift = Shift(List.filled_by(12, at => load(at + 1, impurity: 90)), [Contract.standard])
-  expect game.press("ttttttt").contains("the rest can't fix it")
-  expect not game.press("t").contains("the rest")
-}
-
-test "the advice doesn't write off a train that the next truck saves" {
-  var game = seeded_game(668)
-  screen = game.press("ttttttttwwww\r\r".repeat(3) + "ttttttt")
-  expect not screen.contains("can't fix it") and screen.contains("a fix is a long shot")
-  expect game.press("twwww\r").contains("On spec")
-}
-
-test "the advice counts only the wagons that the trucks and the layers can still fill" {
-  expect seeded_game(7).look_after("w1wttttt").advice()
-    == ("the rest needs ≥ 54.2", "the rest needs ≤ 4.5")
-  expect seeded_game(7).look_after("w1wtttttwww").advice()
-    == ("the rest needs ≥ 50.8", "the rest needs ≤ 3.7")
-  expect seeded_game(7).look_after("w1wtttttwwww").advice()
-    == ("any ore will do", "a fix is a long shot")
-  expect seeded_game(2).look_after("wwwwttttwww").advice()
-    == ("the rest can't fix it", "the rest can't fix it")
-}
-
-test "the advice counts a layer, whether it's buried or not" {
-  expect seeded_game(7).look_after("w1wtttttwww" + each("1", "2")).advice()
-    == ("the rest needs ≥ 49.7", "the rest needs ≤ 3.2")
-}
-
-test "there's no advice once the last layer is dumped, but there's still a forecast" {
-  var game = seeded_game(7)
-  screen = game.look_after("w1wtttttwwwwz")
-  expect screen.advice() == ("", "")
-  expect screen.text(19, 11, 11) == "65.8" and screen.text(19, 12, 11) == "7.6"
-  expect screen.text(19, 13, 61) == "$23,088 for 481 t as it stands"
-}
-
-test "a short train that nothing more can reach gets no advice, and is paid for what it has" {
-  expect seeded_game(7).look_after("wwttttwwwwww").advice() == ("", "")
-
-  var game = seeded_game(7)
-  expect game.press("wwttttwwwwww\r").contains("= $30,800")
-}
-
-test "a receipt shows what the train really held, and what that pays" {
-  on_spec = sample_game().press("wwttttwwwwww\r")
-  expect on_spec.contains("Iron       62.3            ≥ 62.0")
-  expect on_spec.contains("Impurity    4.5            ≤ 5.0")
-  expect on_spec.contains("On spec") and on_spec.contains("338 t × $100 = $33,800")
-  expect on_spec.contains("Earned $33,800")
-
-  off_spec = sample_game().press("ttwwwwwwwwww\r")
-  expect off_spec.contains("loses $34 a ton") and off_spec.contains("163 t × $66 = $10,758")
-  expect sample_game().press("wwwwwwwwwwww\r").contains("It left empty")
-}
-
-test "the train rolls away, and no truck moves until the receipt is closed" {
-  var game = sample_game()
-  expect game.press("twwwwwwwwwww\rtw1").contains("#1   81t")
-  for _ in 0..train_panel.train_width {
-    game.session.advance(roll_time)
-    _ = game.press("")
-  }
-
-  expect not game.press("").contains("▀") and game.session.next_timeout() is none
-  expect game.app.shift.line().size == 12
-  expect game.press("\r").contains("Train 2 of 2")
-}
-
-const whole_shift = "wwttt1awwwwww\r\r2t3wwwwwwwww\r\r"
-
-test "the report accounts for every dollar, ton and kilogram" {
-  report = sample_game().press(whole_shift)
-  for line in [
-    "1 Standard            338    62.3 (62.0)         4.5 (5.0)         $33,800",
-    "2 Premium              94    67.1 (64.0)         4.5 (4.0)         $11,280",
-    "Loader's bill                                                        -$258",
-    "Lab's bill                                                              $0",
-    "Earned                                                             $44,822",
-    "Shipped               432        273,842            19,440",
-    "Left on the piles     188        126,158             8,460",
-    "Dumped              1,600      1,076,856            72,000",
-    "Dug                 2,220      1,476,856            99,900",
-    "★☆☆☆☆  Greenhorn",
-  ] {
-    expect report.contains(line)
-  }
-}
-
-test "after the report, r replays the shift and n starts a new one" {
-  var game = sample_game()
-  _ = game.press(whole_shift + "r")
-  expect game.app.shift == Shift.from_seed(7)
-
-  game = sample_game()
-  Random.below.answer_next(41)
-  expect game.press(whole_shift + "n").contains("Shift 42 ")
-  expect game.app.shift == Shift.from_seed(42)
-}
 
 test "a mixed shift has the ordinary trucks, but for every third" {
   var mixed = seeded_game(7, :mixed), ordinary = seeded_game(7)
@@ -237,8 +19,6 @@ test "a mixed shift has the ordinary trucks, but for every third" {
   expect receipt.line(17) == "772 t × $80 = $61,760"
   expect ordinary.look_after("ttwttwttwttw\r").line(17) == receipt.line(17)
 }
-
-const six_trains = "ttttttttwwww\r\r".repeat(6)
 
 test "every screen of a mixed shift says so in its title" {
   var game = seeded_game(7, :mixed)
@@ -300,7 +80,7 @@ fn has_quit_after(typed: Str) -> Bool {
 }
 
 test "q asks first if there's a shift to lose" {
-  expect has_quit_after("q") and has_quit_after(whole_shift + "q") and has_quit_after("tqy")
+  expect has_quit_after("q") and has_quit_after(whole_sample + "q") and has_quit_after("tqy")
   expect not has_quit_after(each("tq", "tqq", "tqny", "ty"))
   expect sample_game().press("tq").contains("Walk off this shift?")
   expect sample_game().press("tqtw1" + each("n", "\x1b")) == sample_game().press("t")
@@ -398,7 +178,7 @@ test "each screen is as its picture in golden/ shows it" {
   expect sample_game().press("wwttt1awwwwww\r").lines() == receipt_screen.lines()
   expect sample_game().press("wwttt1awwwwww\r\r2t23t12wt").lines() == control_room_screen.lines()
   expect sample_game().press("1tr\rr1\rr").lines() == question_screen.lines()
-  expect sample_game().press(whole_shift).lines() == report_screen.lines()
+  expect sample_game().press(whole_sample).lines() == report_screen.lines()
 }
 
 test "the help writes each color's meaning in that color" {

@@ -1,0 +1,33 @@
+// Which key makes which move.
+import ./games { sample_game }
+import ./samples { numbers }
+
+test "each key sends a load to its own place" {
+  var game = sample_game()
+  _ = game.press("tw111222333asdzxc")
+  yard = game.app.shift.yard
+  expect numbers(yard.train) == [1, 5, 8, 11] and numbers(yard.dump) == [2, 4, 7, 10]
+  expect yard.piles.map(pile => numbers(pile)) == [[3], [6], [9]]
+}
+
+// This knows nothing of the rules or the keys, and goes only by what a player can see.
+test "the keys under a pile take the layer that's shown on top of it, and no other" {
+  var game = sample_game()
+  before = game.look_after("12312312323")
+  column = each(0, 20, 40)
+  [to_train, "train", to_dump, "dump"] =
+    before.text(column, 20, 20).words().list() else panic("a pile has two keys")
+  top_row = [15, 16, 17, 18, 19].first_where(row => before.text(column, row, 1) == "#")
+    else panic("the pile has a layer")
+
+  is_for_train = each(true, false)
+  after = game.look_after(if is_for_train { to_train } else { to_dump })
+  expect after.text(9, 7, 8) == if is_for_train { before.text(column, top_row, 8) } else { "▌ ▐" }
+  for row in 15..=19 {
+    for left in [0, 20, 40] {
+      was_taken = (left, row) == (column, top_row)
+      expect after.text(left, row, 20)
+        == if was_taken { "········" } else { before.text(left, row, 20) }
+    }
+  }
+}
