@@ -1,5 +1,5 @@
-// Which key makes which move.
-import ./games { sample_game }
+// Which key makes which move, and which keys do nothing.
+import ./games { sample_game, seeded_game }
 import ./samples { numbers }
 
 test "each key sends a load to its own place" {
@@ -30,4 +30,21 @@ test "the keys under a pile take the layer that's shown on top of it, and no oth
         == if was_taken { "········" } else { before.text(left, row, 20) }
     }
   }
+}
+
+test "capitals do nothing, apart from T, A, S, D and R" {
+  var game = seeded_game(7)
+  before = game.look_after(each("11wwww", "11wwwwA"))
+  app = game.app
+  for key in "BCEFGHIJKLMNOPQUVWXYZ".chars {
+    expect game.look_after("{key}") == before and game.app == app
+  }
+}
+
+test "nor do those five, at either question or on another screen" {
+  var game = seeded_game(7)
+  to_report = "wwwwww\r\r" + "wwwwwwwwwwww\r\r".repeat(5)
+  before = game.look_after("123www" + each("r", "r1", "q", "?", "? ", "?  ", "wwwwww\r", to_report))
+  app = game.app
+  for key in ["T", "A", "S", "D", "R"] { expect game.look_after(key) == before and game.app == app }
 }
