@@ -1,6 +1,6 @@
 // After every key of a whole shift, each panel has to show just what the model says. Examples
 // follow.
-import ./games { sample_game, watch_control_room }
+import ./games { sample_game, seeded_game, watch_control_room }
 import ./model { Model, Place, random_moves, weigh }
 import ./pit { Ground }
 import ./screens { Field, Screen, known, money, percent }
@@ -185,6 +185,11 @@ test sample_status {
   "wwwwwwwwwwwwr\r"       => "The train is due. Press Enter to send it."
   "wwwwwwwwwwwwr12\r"     => "That load has been dumped."
   "wwwwwwwwwwwt\r\rr12\r" => "That load has been shipped."
+}
+
+test "a train that's due is the reason that's given, even if the pile is full too" {
+  expect seeded_game(7).look_after("11111wwwwwww1").status()
+    == "The trucks have to wait. Press Enter to send the train."
 }
 
 test "a refusal is red, and the call to send the train is yellow" {

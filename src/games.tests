@@ -31,19 +31,22 @@ pub fn sample_game() -> Game {
   game_of(Shift(dug, [Contract.standard, Contract.premium]))
 }
 
+// As in the real program, Alt and a key is read as Esc and then that key.
+fn Game.type_in(edit self, typed: Str) { @session.send_keys(typed, uses_alt: false) }
+
 pub fn Game.render(edit self) -> Frame {
   @session.render((edit provider) => with ui.View = edit provider { view.show(edit @app) })
 }
 
 // Returns the text on the screen after these keys.
 pub fn Game.press(edit self, typed: Str) -> Text {
-  @session.send_keys(typed)
+  @type_in(typed)
   @render().text()
 }
 
 // The same, but with each cell's style.
 pub fn Game.look_after(edit self, typed: Str) -> Screen {
-  @session.send_keys(typed)
+  @type_in(typed)
   Screen(@render())
 }
 
@@ -80,11 +83,11 @@ pub fn Run.part_way(seed: Int, ground: Ground, length: Int) -> Run {
 // receipt, and returns it.
 pub fn Run.play(edit self, move: Move) -> Screen? {
   @moves.push(move)
-  @game.session.send_keys(keys_for(move))
+  @game.type_in(keys_for(move))
   has_left = @model.play(move) and move is :send_train
   if not has_left { return none }
   receipt = @game.look_after("")
-  @game.session.send_keys("\r")
+  @game.type_in("\r")
   receipt
 }
 

@@ -48,3 +48,12 @@ test "nor do those five, at either question or on another screen" {
   app = game.app
   for key in ["T", "A", "S", "D", "R"] { expect game.look_after(key) == before and game.app == app }
 }
+
+test "Alt and a key makes that key's move, and first cancels the rush question" {
+  var game = seeded_game(7)
+  expect game.look_after("\x1bt").status() == "#1 → train"
+
+  screen = game.look_after("r\x1b3")
+  expect screen.status() == "#2 → pile 3" and screen.line(6).contains(" 6 rushes left ")
+  expect screen.line(0).ends_with(" Earned $0")
+}

@@ -31,6 +31,13 @@ test "Ctrl-C doesn't ask first, even in the middle of a shift" {
   expect main() == 130 and Stdout.out.contains("#1 → train")
 }
 
+test "Alt and a key reaches the game as Esc and then that key" {
+  run_as_written()
+  Stdin.after(1s, "\r\x1bt")
+  Stdin.after(2s, "\x03")
+  expect main() == 130 and Stdout.out.contains("#1 → train")
+}
+
 // Leaves the help, and plays a whole shift as far as its sixth receipt.
 fn reach_last_receipt() {
   run_as_written()
@@ -69,6 +76,13 @@ test "--seed chooses the shift" {
   Env.arguments = ["--seed", "4821"]
   Stdin.after(1s, "q")
   expect main() == 0 and Stdout.out.contains("Shift 4821")
+}
+
+test "--seed takes a negative number" {
+  run_as_written()
+  Env.arguments = ["--seed", "-5"]
+  Stdin.after(1s, "q")
+  expect main() == 0 and Stdout.out.contains("Shift -5")
 }
 
 test "--mixed digs that shift in mixed ground" {

@@ -19,6 +19,13 @@ test "a mixed shift has the ordinary trucks, but for every third" {
   expect ordinary.look_after("ttwttwttwttw\r").line(17) == receipt.line(17)
 }
 
+test "a mixed shift has the pay and the ore that its seed has always had" {
+  report = seeded_game(7, :mixed).look_after(six_trains)
+  expect List.filled_by(6, train => report.text(64, 3 + train, 16))
+    == ["$63,120", "$75,240", "$92,452", "$0", "$0", "$63,640"]
+  expect report.line(11) == "Earned $294,452" and report.line(18) == "Dug 7,214 4,427,479 388,588"
+}
+
 test "every screen of a mixed shift says so in its title" {
   var game = seeded_game(7, :mixed)
   title = game.look_after(each("", "?", "wwwwwwwwwwww\r", six_trains)).line(0)

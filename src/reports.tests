@@ -1,6 +1,6 @@
 // Each receipt of a whole shift, and then the report, has to show just what the model says.
 // Examples follow.
-import ./games { Run, game_of, keys_for, sample_game, whole_sample }
+import ./games { Run, game_of, keys_for, sample_game, seeded_game, six_trains, whole_sample }
 import ./model { Model, random_moves, weigh }
 import ./pit { Ground }
 import ./players { Player }
@@ -170,6 +170,13 @@ test "the train rolls away, and no truck moves until the receipt is closed" {
   expect game.press("\r").contains("Train 2 of 2")
 }
 
+test "the keys of the other screens do nothing on a receipt" {
+  var game = seeded_game(7)
+  receipt = game.look_after("wwwwwwwwwwww\r")
+  for key in ["?", "r", "m", " "] { expect game.look_after(key) == receipt }
+  expect game.press("\r").contains("Train 2 of 6")
+}
+
 test "the report accounts for every dollar, ton and kilogram" {
   report = sample_game().press(whole_sample)
   for line in [
@@ -186,6 +193,14 @@ test "the report accounts for every dollar, ton and kilogram" {
   ] {
     expect report.contains(line)
   }
+}
+
+test "a shift with a negative seed is played to its report like any other" {
+  var game = seeded_game(-5)
+  screen = game.look_after("")
+  expect screen.line(0).contains(" Shift -5 ")
+  expect [2, 4, 5].map(row => screen.text(10, row, 8)) == ["#1 119t", "64–68", "1–4"]
+  expect game.look_after(six_trains).line(11) == "Earned $239,706"
 }
 
 test "after the report, r replays the shift and n starts a new one" {

@@ -160,6 +160,13 @@ test answer_after {
   "r003\r"      => "#3 was rushed, for $500."
 }
 
+test "a number shows in full up to 40 digits" {
+  zeros = "0".repeat(40)
+  expect answer_after("r{zeros[..39]}2") == "Rush which load? {zeros[..39]}2_"
+  expect answer_after("r{zeros}2") == "Rush which load? …{zeros[..38]}2_"
+  expect answer_after("r{zeros[..each(39, 40)]}2\r") == "#2 was rushed, for $500."
+}
+
 test "a number that's longer than its row shows its end, and still counts in full" {
   zeros = "0".repeat(500)
   expect answer_after("r1{zeros}2") == "Rush which load? …{zeros[..38]}2_"

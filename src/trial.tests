@@ -56,6 +56,10 @@ test "a try is refused in the words of its move" {
     == "The trucks have to wait. Press Enter to send the train."
 }
 
+test "an empty pile is the reason that's given, even if the train is full too" {
+  expect seeded_game(7).look_after("tttttttt" + each("a", "A")).status() == "That pile is empty."
+}
+
 test "a try doesn't begin the shift, and m leaves no answer from the other ground" {
   var game = seeded_game(7), mixed = seeded_game(7, :mixed)
   tried = each("D", "T", "TASDT")
@@ -82,6 +86,14 @@ test "while a result is out, for the load or for a wagon, a try gives ranges" {
     == "With #3: iron 63.3–65.4, impurity 5.2–6.6. Gains $7,623–$21,679."
   expect seeded_game(7).look_after("wwtttT").status()
     == "With #6: iron 61.7–65.9, impurity 4.8–7.5. Between -$3,150 and +$8,400."
+}
+
+test "a gain is one figure while results are out, if the train pays nothing either way" {
+  var game = seeded_game(7)
+  _ = game.press("wwwwwwwwwwww\r\rwwwwwwww1")
+  expect game.look_after("T").status() == "With #22: iron 49–54, impurity 9–12. Gains $0."
+  expect game.look_after("tA").status()
+    == "With #21: iron 48.5–53.5, impurity 8.6–11.6. Loses $315."
 }
 
 const tries: List<(Text, Move)> = [
