@@ -1,8 +1,66 @@
 // Examples of the advice. train_panel.tests compares it with the model's, all through whole shifts.
-import ./contract { Contract }
 import ./games { sample_game, seeded_game }
 import ./samples { load }
-import ./shift { Shift }
+
+fn advice_for(wagons: Size, iron: Int, impurity: Int) -> Advice? {
+  loads = List.filled_by(wagons, at => load(at + 1, iron: iron, impurity: impurity))
+  Advice.of(Lab { reported: wagons }, :standard, loads, fillable: 8 - wagons)
+}
+
+test "the advice is what would bring the train to its contract" {
+  expect advice_for(0, 0, 0) == Advice { iron: :grade(620), impurity: :grade(50) }
+  expect advice_for(6, 610, 40) == Advice { iron: :grade(658), impurity: :grade(75) }
+  expect advice_for(7, 630, 70) == Advice { iron: :grade(562), impurity: :past_fixing }
+  expect advice_for(8, 620, 50) is none
+}
+
+test "the advice is rounded to the safe side" {
+  expect advice_for(1, 619, 51) == Advice { iron: :grade(621), impurity: :grade(49) }
+  expect advice_for(1, 621, 49) == Advice { iron: :grade(620), impurity: :grade(50) }
+}
+
+// Seven loads of 100 tons, and one wagon to fill.
+fn advice_with_one_to_go(reported: Size, iron: Int, impurity: Int) -> Advice {
+  loads = List.filled_by(7, at => load(at + 1, iron: iron, impurity: impurity))
+  Advice.of(Lab { reported }, :standard, loads, fillable: 1) else panic("a wagon can be filled")
+}
+
+test "the advice is sure just when the heaviest load of the pit's ore couldn't prove it wrong" {
+  for (iron, need) in [
+    (604, Need.past_fixing),
+    (605, Need.long_shot),
+    (609, Need.long_shot),
+    (610, Need.grade(708)),
+    (645, Need.grade(475)),
+    (646, Need.any_ore),
+  ] {
+    expect advice_with_one_to_go(7, iron, 40).iron == need
+  }
+
+  for (impurity, need) in [
+    (38, Need.any_ore),
+    (39, Need.grade(114)),
+    (54, Need.grade(15)),
+    (55, Need.long_shot),
+    (56, Need.long_shot),
+    (57, Need.past_fixing),
+  ] {
+    expect advice_with_one_to_go(7, 620, impurity).impurity == need
+  }
+}
+
+test "the advice isn't sure while a result could still go either way" {
+  expect advice_with_one_to_go(7, 590, 59) == Advice { iron: :past_fixing, impurity: :past_fixing }
+  expect advice_with_one_to_go(0, 590, 59) == Advice { iron: :long_shot, impurity: :long_shot }
+  expect advice_with_one_to_go(7, 646, 25) == Advice { iron: :any_ore, impurity: :any_ore }
+  expect advice_with_one_to_go(0, 646, 25) == Advice { iron: :grade(470), impurity: :grade(120) }
+}
+
+test "the advice can ask for the very best ore in the pit" {
+  loads = [load(1, iron: 548, impurity: 82)]
+  advice = Advice.of(Lab { reported: 1 }, :standard, loads, fillable: 1)
+  expect advice == Advice { iron: :grade(710), impurity: :grade(10) }
+}
 
 test "the advice says when one wagon can't save the train" {
   var game = sample_game()

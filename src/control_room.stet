@@ -25,7 +25,7 @@ const answer_width = 40
 
 pub fn draw(edit frame: Frame, app: App) {
   contract = app.shift.contract() else panic("the control room closes when the shift is over")
-  lab = Lab.of(app.shift)
+  lab = app.shift.lab()
   draw_trucks(edit frame, app.shift, lab, contract)
   draw_results(edit frame, app.shift, lab, contract)
   train_panel.draw(edit frame, train_row, app.shift, lab, contract)

@@ -7,28 +7,17 @@ import ./ore {
   Contents, Estimate, Grade, Load, Quality, Span, blend, contents, impurity_in, iron_in, least_tons,
   lies_within, most_tons, pit_limits, tons_in,
 }
-import ./shift { Move, Rush, Shift }
 import ./yard { Wagons, wagons_per_train }
 
 // A load's result arrives once this many more trucks have tipped.
 pub const delay = 4
 
+// The lab rushed the load with this number, when this many trucks had tipped.
+pub data Rush { number: Size, trucks_tipped: Size }
+
 // The usual results come back in order, so the lab has reported on the loads numbered 1 to
 // `reported`, and on those that were rushed.
 pub data Lab { reported: Size, rushes: List<Rush> = [] }
-
-// The lab catches up when the shift is over.
-pub fn Lab.of(shift: Shift) -> Lab {
-  claim every load in shift.dug {
-    result.has_result(load)
-      == (shift.is_over()
-        or load.number + delay <= shift.yard.received.size
-        or any rush in shift.rushes { rush.number == load.number })
-  }
-
-  reported = if shift.is_over() { shift.dug.size } else { max(shift.yard.received.size - delay, 0) }
-  Lab { reported, rushes: shift.rushes }
-}
 
 pub fn Lab.has_result(self, load: Load) -> Bool {
   load.number <= @reported or @rushes.any(rush => rush.number == load.number)
@@ -89,7 +78,7 @@ pub fn Lab.forecast(self, loads: [Load]) -> Estimate? {
 }
 
 // The kilograms in these loads, if each had this grade from the range that's shown for it.
-spec fn weigh(lab: Lab, loads: [Load], grade: fn(Estimate) -> Int) -> Int {
+pub spec fn weigh(lab: Lab, loads: [Load], grade: fn(Estimate) -> Int) -> Int {
   loads.sum(load => load.tons * grade(lab.reading(load)))
 }
 
@@ -159,67 +148,8 @@ pub fn Lab.gain_range(self, contract: Contract, loads: [Load], added: Load) -> (
   gain_between(contract, worst, best, added.tons, @reading(added))
 }
 
-// What the rest of a train needs, to meet one of its contract's two limits.
-pub type Need =
-  | any_ore       // The limit will be met, whatever is added.
-  | grade(Grade)  // The least iron, or the most impurity, that's enough in every load to come.
-  | long_shot     // No grade in the pit is enough at every weight, but the limit may still be met.
-  | past_fixing   // The limit will be missed, whatever is added.
-
-pub data Advice { iron: Need, impurity: Need }
-
-// What the wagons that can still be filled need for the train to meet its contract, or none if
-// there are none. A grade takes the middle of each range, and supposes that each of them gets a
-// load, of any weight. A sure answer has to hold at the far end of each range, with the heaviest
-// loads of the pit's worst or best ore to come.
-pub fn Lab.advice(self, contract: Contract, loads: [Load], fillable: Wagons) -> Advice? {
-  if fillable == 0 { return none }
-  worst = @supposing(loads, known => known.worst())
-  likely = @supposing(loads, known => known.middle())
-  best = @supposing(loads, known => known.best())
-  room = fillable * most_tons
-  most_weight = likely.tons + room
-  (poorest, richest) = (pit_limits.worst(), pit_limits.best())
-
-  iron: Need = if worst.iron_kg + poorest.iron * room >= contract.min_iron * most_weight {
-    :any_ore
-  } else if best.iron_kg + richest.iron * room < contract.min_iron * most_weight {
-    :past_fixing
-  } else {
-    shortfall_kg = contract.min_iron * likely.tons - likely.iron_kg
-    least = contract.min_iron + margin_to_make_up(shortfall_kg, fillable)
-    if least > richest.iron { :long_shot } else { :grade(max(least, poorest.iron)) }
-  }
-
-  impurity: Need = if worst.impurity_kg + poorest.impurity * room
-      <= contract.max_impurity * most_weight {
-    :any_ore
-  } else if best.impurity_kg + richest.impurity * room > contract.max_impurity * most_weight {
-    :past_fixing
-  } else {
-    excess_kg = likely.impurity_kg - contract.max_impurity * likely.tons
-    most = contract.max_impurity - margin_to_make_up(excess_kg, fillable)
-    if most < richest.impurity { :long_shot } else { :grade(min(most, poorest.impurity)) }
-  }
-
-  Advice { iron, impurity }
-}
-
-// The tenths by which each load to come has to beat a limit, whatever it weighs, if those aboard
-// miss it by this many kilograms. If they have some to spare, that's negative. Light loads do the
-// least to make up a miss, and heavy ones the most to use up what's spare.
-fn margin_to_make_up(missed_kg: Int, to_come: Wagons) -> Int {
-  require to_come > 0
-
-  // It's enough for every weight that they could come to, and a tenth less isn't.
-  claim every tons in 80 * to_come..=120 * to_come { result * tons >= missed_kg }
-  claim (result - 1) * 80 * to_come < missed_kg or (result - 1) * 120 * to_come < missed_kg
-
-  missed_kg.ceil_div(to_come * if missed_kg > 0 { least_tons } else { most_tons })
-}
-
 // What these loads would hold, if each had this quality from the range that's shown for it.
-fn Lab.supposing(self, loads: [Load], quality: fn(Estimate) -> Quality) -> Contents {
+pub fn Lab.supposing(self, loads: [Load], quality: fn(Estimate) -> Quality) -> Contents {
   Contents {
     tons: loads.sum(load => Int(load.tons)),
     iron_kg: loads.sum(load => load.tons * quality(@reading(load)).iron),

@@ -1,6 +1,5 @@
 // Plays whole shifts beside a plain model, which has its own copy of every rule and figure.
 import random
-import ./lab { Lab }
 import ./ore { Load }
 import ./pit { Ground }
 import ./samples { numbers }
@@ -235,8 +234,8 @@ test "a whole shift of random moves agrees with the model" (
     expect shift.yard.shipped + shift.yard.train == model.boarded.flat_map(wagons => wagons)
     expect shift.loader_bill == model.loader_bill and shift.earnings() == model.earnings()
     expect shift.is_over() == model.is_over()
-    expect Lab.of(shift).reported == model.reported()
+    expect shift.lab().reported == model.reported()
     expect shift.lab_bill() == model.lab_bill and shift.rushes_left() == model.rushes_left
-    expect numbers(Lab.of(shift).results(shift.dug)) == model.results
+    expect numbers(shift.lab().results(shift.dug)) == model.results
   }
 }

@@ -1,6 +1,5 @@
 // Three ways to play, which know only what the screen shows. They keep the game worth playing: each
 // step up in skill has to earn clearly more.
-import ./lab { Lab }
 import ./ore { Load, Quality, contents }
 import ./pit { Ground }
 import ./rank { Rank }
@@ -48,7 +47,7 @@ pub fn Player.choose(self, shift: Shift) -> Move {
 }
 
 fn likely_quality(shift: Shift, loads: [Load]) -> Quality {
-  range = Lab.of(shift).forecast(loads) else panic("there are no loads")
+  range = shift.lab().forecast(loads) else panic("there are no loads")
   range.middle()
 }
 

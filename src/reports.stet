@@ -1,6 +1,5 @@
 // The receipt for a train that has left, and the report at the end of the shift.
 import extra/tui { Frame, Style }
-import ./lab { Lab }
 import ./ore { Load, Span, blend, contents }
 import ./paint { faint, plain, strong }
 import ./rank { Rank }
@@ -12,7 +11,7 @@ import ./words
 pub fn draw_receipt(edit frame: Frame, shift: Shift, rolled: Size) {
   departure = shift.departures.last() else panic("a train has left")
   paint.heading(edit frame, 0, 6, paint.columns, "Train {shift.departures.size} is away")
-  train_panel.draw_train(edit frame, -rolled, 7, departure.wagons, Lab.of(shift))
+  train_panel.draw_train(edit frame, -rolled, 7, departure.wagons, shift.lab())
   frame.put(0, 9, "╤═".repeat(paint.columns / 2), faint)
   draw_settlement(edit frame, 18, 11, departure)
   paint.key_hints(edit frame, 0, paint.rows - 1, [("Enter", "carry on")])

@@ -1,7 +1,7 @@
 // One game: a line of trucks, a timetable of trains, and the moves that the player may make.
 import random
 import ./contract { Contract }
-import ./lab { Lab }
+import ./lab { Lab, Rush }
 import ./ore { Load, iron_in, tons_in }
 import ./pit { Ground }
 import ./yard {
@@ -40,9 +40,6 @@ pub type Refusal =
   | dumped
   | shipped
   | not_in_view
-
-// The lab rushed the load with this number, when this many trucks had tipped.
-pub data Rush { number: Size, trucks_tipped: Size }
 
 // A train that has left.
 pub data Departure { contract: Contract, wagons: List<Load> }
@@ -137,6 +134,19 @@ pub fn Shift.fillable_wagons(self) -> Wagons {
 
   layers = @yard.piles.sum(pile => pile.size)
   min(wagons_per_train - @yard.train.size, @trucks_until_due() + layers)
+}
+
+// What the lab has reported so far. It catches up when the shift is over.
+pub fn Shift.lab(self) -> Lab {
+  claim every load in @dug {
+    result.has_result(load)
+      == (@is_over()
+        or load.number + lab.delay <= @yard.received.size
+        or any rush in @rushes { rush.number == load.number })
+  }
+
+  reported = if @is_over() { @dug.size } else { max(@yard.received.size - lab.delay, 0) }
+  Lab { reported, rushes: @rushes }
 }
 
 pub fn Shift.rushes_left(self) -> Size { rushes_per_shift - @rushes.size }
@@ -244,7 +254,7 @@ fn Shift.rush_refusal(self, number: Size) -> Refusal? {
   if @rushes_left() == 0 { return :no_rushes_left }
   load = @dug.get(number - 1) else return :no_such_load
   proof is_on_hand_or_gone(@yard, load)
-  if Lab.of(self).has_result(load) { return :has_result }
+  if @lab().has_result(load) { return :has_result }
   if @yard.dump.has(load) { return :dumped }
   if @yard.shipped.has(load) { return :shipped }
   if number > @yard.received.size + trucks_in_view { return :not_in_view }
@@ -374,13 +384,13 @@ pub fn Shift.play(edit self, move: Move) {
   // It buys the truth about that load, which was still a secret, and nothing about any other.
   claim if succeeds and move is :rush(number) {
     every load in @dug {
-      shown = Lab.of(self).reading(load)
+      shown = @lab().reading(load)
       if load.number == number {
-        not Lab.of(old self).has_result(load)
+        not (old self).lab().has_result(load)
           and shown.worst() == load.truth
           and shown.best() == load.truth
       } else {
-        shown == Lab.of(old self).reading(load)
+        shown == (old self).lab().reading(load)
       }
     }
   }

@@ -1,7 +1,8 @@
 // The train that's being loaded, and how its blend compares with its contract.
 import extra/tui { Frame, Style }
+import ./advice { Advice, Need }
 import ./contract { Contract }
-import ./lab { Lab, Need }
+import ./lab { Lab }
 import ./ore { Grade, Load, Span, contents }
 import ./paint { faint, plain, strong }
 import ./shift { Shift }
@@ -106,7 +107,7 @@ fn draw_gauge(edit frame: Frame, row: Int, range: Span, limit: Grade, toward_goo
 fn gauge_cell(margin: Int) -> Int { margin.floor_div(tenths_per_cell) }
 
 fn draw_advice(edit frame: Frame, row: Int, shift: Shift, lab: Lab, contract: Contract) {
-  advice = lab.advice(contract, shift.yard.train, shift.fillable_wagons()) else return
+  advice = Advice.of(lab, contract, shift.yard.train, shift.fillable_wagons()) else return
   frame.put(advice_column, row, advice_text("≥", advice.iron), plain)
   frame.put(advice_column, row + 1, advice_text("≤", advice.impurity), plain)
 }

@@ -1,5 +1,5 @@
 // Trying a load on the train without putting it there. A try knows only what the lab has said.
-import ./lab { Lab, a_forecast_ends_exact }
+import ./lab { a_forecast_ends_exact }
 import ./ore { Estimate, blend, lies_within }
 import ./shift { Move, Refusal, Shift, after_move, loader_fee }
 import ./yard { Pile }
@@ -29,7 +29,7 @@ pub fn Trial.of(shift: Shift, source: Source) -> Trial {
   claim if succeeds and after_move(shift, source.move()) returns loaded {
     loaded.yard.train.last() is some(added)
       and added.number == result.number
-      and Lab.of(shift).forecast(loaded.yard.train) == result.blend
+      and shift.lab().forecast(loaded.yard.train) == result.blend
   }
 
   // The gain is the pay with that load, less the pay without it, less what the loader would charge.
@@ -46,7 +46,7 @@ pub fn Trial.of(shift: Shift, source: Source) -> Trial {
   // A range of any width would meet those, so it has to close once the results are in.
   claim if succeeds
       and after_move(shift, source.move()) returns loaded
-      and every wagon in loaded.yard.train { Lab.of(shift).has_result(wagon) } {
+      and every wagon in loaded.yard.train { shift.lab().has_result(wagon) } {
     result.blend.worst() == result.blend.best() and result.least_gain == result.most_gain
   }
 
@@ -62,7 +62,7 @@ pub fn Trial.of(shift: Shift, source: Source) -> Trial {
     loaded.yard.train == shift.yard.train + [load] and loaded.loader_bill == shift.loader_bill + fee
   }
 
-  lab = Lab.of(shift)
+  lab = shift.lab()
   range = lab.forecast(shift.yard.train + [load]) else panic("the train would have a load")
   (least, most) = lab.gain_range(contract, shift.yard.train, load)
   prove if every wagon in shift.yard.train + [load] { lab.has_result(wagon) } {
