@@ -3,7 +3,7 @@
 part advice_proofs
 
 import ./contract { Contract }
-import ./lab { Lab, look_alike, look_alikes_weigh_the_same, weigh }
+import ./lab { Lab, look_alike, look_alikes_weigh_the_same, the_truth_is_between, weigh }
 import ./ore {
   Contents, Grade, Load, Quality, impurity_in, iron_in, least_tons, most_tons, pit_limits, tons_in,
 }

@@ -23,10 +23,7 @@ pub proof fn sure_advice_comes_true(
     )
   }
 
-  prove weigh(lab, loads, known => known.worst().iron) <= iron_in(loads)
-  prove iron_in(loads) <= weigh(lab, loads, known => known.best().iron)
-  prove weigh(lab, loads, known => known.best().impurity) <= impurity_in(loads)
-  prove impurity_in(loads) <= weigh(lab, loads, known => known.worst().impurity)
+  the_truth_is_between(lab, loads)
   prove 0 <= tons_in(rest) <= most_tons * rest.size
   prove 470 * tons_in(rest) <= iron_in(rest) <= 710 * tons_in(rest)
   prove 10 * tons_in(rest) <= impurity_in(rest) <= 120 * tons_in(rest)
@@ -84,10 +81,7 @@ pub proof fn the_advice_asks_only_for_real_ore(
       and (if advice.impurity is :grade(most) { 10 <= most <= 120 })
   }
 
-  prove weigh(lab, loads, known => known.worst().iron) <= iron_in(loads)
-  prove iron_in(loads) <= weigh(lab, loads, known => known.best().iron)
-  prove weigh(lab, loads, known => known.best().impurity) <= impurity_in(loads)
-  prove impurity_in(loads) <= weigh(lab, loads, known => known.worst().impurity)
+  the_truth_is_between(lab, loads)
 }
 
 // Once every result aboard is in, a grade is safe to follow. If each wagon that's counted gets a

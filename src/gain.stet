@@ -1,14 +1,38 @@
 // What one more load adds to a train's pay, when neither is known exactly.
+part gain_proofs
+
 import ./contract { Contract, off_spec_penalty, penalty_per_tenth }
+import ./forecast { no_forecast_leaks_a_result, pay_range }
+import ./lab { Lab, look_alike, look_alikes_weigh_the_same, the_truth_is_between, weigh }
 import ./ore {
   Contents, Estimate, Load, Quality, Tons, blend, impurity_in, iron_in, lies_within, tons_in,
 }
+import ./yard { wagons_per_train }
 
-// The least and the most, for a train that holds anything from `worst` to `best`. It holds the same
+// The least and the most that one more load could add to the pay of a train with these loads.
+pub fn gain_range(lab: Lab, contract: Contract, loads: [Load], added: Load) -> (Int, Int) {
+  require loads.size < wagons_per_train
+
+  claim if contract.pay(loads) returns before and contract.pay(loads + [added]) returns after {
+    result.0 <= after - before <= result.1
+  }
+
+  claim if lab.has_result(added) and every load in loads { lab.has_result(load) } {
+    result.0 == result.1
+  }
+
+  if loads.is_empty() { return pay_range(lab, contract, [added]) }
+  worst = lab.supposing(loads, known => known.worst())
+  best = lab.supposing(loads, known => known.best())
+  proof the_real_gain_is_tried(lab, contract, loads, added, worst, best)
+  gain_between(contract, worst, best, added.tons, lab.reading(added))
+}
+
+// The same, for a train that holds anything from `worst` to `best`. It holds the same
 // ore with the load as without it, so subtracting one range of pay from another would be far too
 // wide. And the gain jumps wherever a blend crosses a limit, so this tries every blend that it
 // could have.
-pub fn gain_between(
+fn gain_between(
   contract: Contract,
   worst: Contents,
   best: Contents,
@@ -56,7 +80,7 @@ pub fn gain_between(
   (least, most)
 }
 
-// The same, if that train's blend rounds to `mixed`.
+// And the same, if that train's blend rounds to `mixed`.
 fn gain_at(
   contract: Contract,
   mixed: Quality,
@@ -116,81 +140,4 @@ fn pay_for(contract: Contract, train: Contents) -> Size {
   claim result == pay_by_weight(contract, train.tons, train.iron_kg, train.impurity_kg)
 
   train.tons * contract.rate(train.blend())
-}
-
-// What that many more tons add to the pay of a train with these contents.
-pub spec fn true_gain(contract: Contract, real: Contents, tons: Int, truth: Quality) -> Int {
-  opaque
-  pay_with(contract, real, tons, truth)
-    - pay_by_weight(contract, real.tons, real.iron_kg, real.impurity_kg)
-}
-
-spec fn pay_with(contract: Contract, real: Contents, tons: Int, truth: Quality) -> Int {
-  pay_by_weight(
-    contract,
-    real.tons + tons,
-    real.iron_kg + tons * truth.iron,
-    real.impurity_kg + tons * truth.impurity,
-  )
-}
-
-spec fn pay_by_weight(contract: Contract, tons: Int, iron_kg: Int, impurity_kg: Int) -> Int {
-  if tons <= 0 { return 0 }
-  tons * rate_by_grade(contract, iron_kg / tons, impurity_kg.ceil_div(tons))
-}
-
-// So the gain that's claimed here is in terms of what trains are really paid.
-pub proof fn pay_is_by_weight(contract: Contract, loads: [Load]) {
-  claim if contract.pay(loads) returns pay {
-    pay == pay_by_weight(contract, tons_in(loads), iron_in(loads), impurity_in(loads))
-  }
-
-  if blend(loads) returns some(mixed) {
-    prove mixed.iron == iron_in(loads) / tons_in(loads)
-    prove mixed.impurity == impurity_in(loads).ceil_div(tons_in(loads))
-  }
-}
-
-spec fn rate_by_grade(contract: Contract, iron: Int, impurity: Int) -> Int {
-  missed_by = max(contract.min_iron - iron, 0) + max(impurity - contract.max_impurity, 0)
-  if missed_by == 0 { return contract.price }
-  max(contract.price - off_spec_penalty - penalty_per_tenth * missed_by, 0)
-}
-
-pub spec fn is_between(real: Contents, worst: Contents, best: Contents) -> Bool {
-  real.tons == worst.tons
-    and worst.iron_kg <= real.iron_kg <= best.iron_kg
-    and best.impurity_kg <= real.impurity_kg <= worst.impurity_kg
-}
-
-// The two figures of a blend.
-spec fn iron_of(train: Contents) -> Int {
-  opaque
-  train.iron_kg / max(train.tons, 1)
-}
-
-spec fn impurity_of(train: Contents) -> Int {
-  opaque
-  train.impurity_kg.ceil_div(max(train.tons, 1))
-}
-
-proof fn richer_pays_no_less(
-  contract: Contract,
-  poor: Contents,
-  rich: Contents,
-  tons: Tons,
-  worse: Quality,
-  better: Quality,
-) {
-  require is_between(rich, poor, rich)
-  require worse.iron <= better.iron and worse.impurity >= better.impurity
-
-  claim pay_with(contract, poor, tons, worse) <= pay_with(contract, rich, tons, better)
-
-  total = poor.tons + tons
-  (least_iron, most_iron) = (poor.iron_kg + tons * worse.iron, rich.iron_kg + tons * better.iron)
-  (most_impurity, least_impurity) =
-    (poor.impurity_kg + tons * worse.impurity, rich.impurity_kg + tons * better.impurity)
-  prove rate_by_grade(contract, least_iron / total, most_impurity.ceil_div(total))
-    <= rate_by_grade(contract, most_iron / total, least_impurity.ceil_div(total))
 }

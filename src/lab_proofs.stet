@@ -1,13 +1,19 @@
-// What the lab promises, besides ranges that hold the truth: they're as narrow as the results
-// allow, and no narrower.
+// What's promised of the lab: the truth is within its ranges, and they give no result away. The
+// proofs of the forecast, the gain and the advice rest on these.
 part of lab
 
-// A range of 0 to 100% would hold the truth too.
-pub proof fn a_forecast_ends_exact(lab: Lab, contract: Contract, loads: [Load]) {
-  require every load in loads { lab.has_result(load) }
+// The kilograms in these loads, if each had this grade from the range that's shown for it.
+pub spec fn weigh(lab: Lab, loads: [Load], grade: fn(Estimate) -> Int) -> Int {
+  loads.sum(load => load.tons * grade(lab.reading(load)))
+}
 
-  claim if lab.forecast(loads) is some(range) { range.worst() == range.best() }
-  claim if lab.pay_range(contract, loads) returns pay { pay.0 == pay.1 }
+// Some loads hold no less than they would at the worst end of each range, and no more than at the
+// best.
+pub proof fn the_truth_is_between(lab: Lab, loads: [Load]) {
+  claim weigh(lab, loads, known => known.worst().iron) <= iron_in(loads)
+  claim iron_in(loads) <= weigh(lab, loads, known => known.best().iron)
+  claim weigh(lab, loads, known => known.best().impurity) <= impurity_in(loads)
+  claim impurity_in(loads) <= weigh(lab, loads, known => known.worst().impurity)
 }
 
 // The player can't tell these loads apart. They differ at most in a truth that isn't reported yet.
@@ -22,43 +28,14 @@ spec fn is_secret(lab: Lab, load: Load) -> Bool {
   load.number > lab.reported and every rush in lab.rushes { rush.number != load.number }
 }
 
-// Nothing that the lab says of a load or a train depends on a result that's neither due nor rushed.
-pub proof fn no_result_leaks_early(lab: Lab, contract: Contract, loads: [Load], twins: [Load]) {
-  require loads.size == twins.size
-  require every at in 0..loads.size { look_alike(lab, loads[at], twins[at]) }
+// A load's range doesn't depend on a result that's neither due nor rushed.
+pub proof fn no_reading_leaks_a_result(lab: Lab, load: Load, twin: Load) {
+  require look_alike(lab, load, twin)
 
-  claim every at in 0..loads.size { lab.reading(loads[at]) == lab.reading(twins[at]) }
-  claim if lab.forecast(loads) returns range and lab.forecast(twins) returns same { range == same }
-  claim if lab.pay_range(contract, loads) returns pay
-      and lab.pay_range(contract, twins) returns same {
-    pay == same
-  }
-
-  look_alikes_weigh_the_same(lab, loads, twins)
+  claim lab.reading(load) == lab.reading(twin)
 }
 
-// Nor does what it says that one more load would gain.
-pub proof fn no_gain_leaks_a_result(
-  lab: Lab,
-  contract: Contract,
-  loads: [Load],
-  twins: [Load],
-  added: Load,
-  twin: Load,
-) {
-  require loads.size == twins.size < wagons_per_train and look_alike(lab, added, twin)
-  require every at in 0..loads.size { look_alike(lab, loads[at], twins[at]) }
-
-  claim if lab.gain_range(contract, loads, added) returns gains
-      and lab.gain_range(contract, twins, twin) returns same {
-    gains == same
-  }
-
-  no_result_leaks_early(lab, contract, [added], [twin])
-  look_alikes_weigh_the_same(lab, loads, twins)
-}
-
-// So a figure that's worked out from these sums gives no secret away.
+// Nor do these sums, so a figure that's worked out from them gives no secret away.
 pub proof fn look_alikes_weigh_the_same(lab: Lab, loads: [Load], twins: [Load]) {
   require loads.size == twins.size
   require every at in 0..loads.size { look_alike(lab, loads[at], twins[at]) }

@@ -1,5 +1,6 @@
 // Three ways to play, which know only what the screen shows. They keep the game worth playing: each
 // step up in skill has to earn clearly more.
+import ./forecast { blend_range }
 import ./ore { Load, Quality, contents }
 import ./pit { Ground }
 import ./rank { Rank }
@@ -47,7 +48,7 @@ pub fn Player.choose(self, shift: Shift) -> Move {
 }
 
 fn likely_quality(shift: Shift, loads: [Load]) -> Quality {
-  range = shift.lab().forecast(loads) else panic("there are no loads")
+  range = blend_range(shift.lab(), loads) else panic("there are no loads")
   range.middle()
 }
 

@@ -2,6 +2,7 @@
 import extra/tui { Frame, Style }
 import ./advice { Advice, Need }
 import ./contract { Contract }
+import ./forecast { blend_range, pay_range }
 import ./lab { Lab }
 import ./ore { Grade, Load, Span, contents }
 import ./paint { faint, plain, strong }
@@ -71,7 +72,7 @@ fn draw_terms(edit frame: Frame, row: Int, contract: Contract) {
 }
 
 fn draw_forecast(edit frame: Frame, row: Int, loads: [Load], lab: Lab, contract: Contract) {
-  range = lab.forecast(loads) else panic("the train has a load")
+  range = blend_range(lab, loads) else panic("the train has a load")
   frame.put(blend_column, row, words.span(range.iron), paint.iron_style(range.iron, contract))
   draw_gauge(edit frame, row, range.iron, contract.min_iron, toward_good: 1)
 
@@ -79,7 +80,7 @@ fn draw_forecast(edit frame: Frame, row: Int, loads: [Load], lab: Lab, contract:
   frame.put(blend_column, row + 1, words.span(range.impurity), impurity_style)
   draw_gauge(edit frame, row + 1, range.impurity, contract.max_impurity, toward_good: -1)
 
-  (least, most) = lab.pay_range(contract, loads)
+  (least, most) = pay_range(lab, contract, loads)
   pay = words.dollar_span(least, most)
   frame.put(blend_column, row + 2, "{pay} for {contents(loads).tons} t as it stands", plain)
 }

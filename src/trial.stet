@@ -1,5 +1,6 @@
 // Trying a load on the train without putting it there. A try knows only what the lab has said.
-import ./lab { a_forecast_ends_exact }
+import ./forecast { a_forecast_ends_exact, blend_range }
+import ./gain { gain_range }
 import ./ore { Estimate, blend, lies_within }
 import ./shift { Move, Refusal, Shift, after_move, loader_fee }
 import ./yard { Pile }
@@ -29,7 +30,7 @@ pub fn Trial.of(shift: Shift, source: Source) -> Trial {
   claim if succeeds and after_move(shift, source.move()) returns loaded {
     loaded.yard.train.last() is some(added)
       and added.number == result.number
-      and shift.lab().forecast(loaded.yard.train) == result.blend
+      and blend_range(shift.lab(), loaded.yard.train) == result.blend
   }
 
   // The gain is the pay with that load, less the pay without it, less what the loader would charge.
@@ -63,8 +64,8 @@ pub fn Trial.of(shift: Shift, source: Source) -> Trial {
   }
 
   lab = shift.lab()
-  range = lab.forecast(shift.yard.train + [load]) else panic("the train would have a load")
-  (least, most) = lab.gain_range(contract, shift.yard.train, load)
+  range = blend_range(lab, shift.yard.train + [load]) else panic("the train would have a load")
+  (least, most) = gain_range(lab, contract, shift.yard.train, load)
   prove if every wagon in shift.yard.train + [load] { lab.has_result(wagon) } {
     range.worst() == range.best() and least == most
   } by {
