@@ -1,4 +1,7 @@
 // One game: a line of trucks, a timetable of trains, and the moves that the player may make.
+// shift_proofs.stet has what's promised of each move, and the terms that the claims here use.
+part shift_proofs
+
 import random
 import ./contract { Contract }
 import ./lab { Lab, Rush }
@@ -79,10 +82,6 @@ pub type Shift {
     every earlier in 0..later { @rushes[earlier].number != @rushes[later].number }
   }
 
-spec fn is_numbered(loads: [Load]) -> Bool {
-  every at, load in loads { load.number == at + 1 }
-}
-
 pub fn Shift.new(dug: [Load], timetable: [Contract]) -> Shift {
   proved require timetable.size <= max_trains
   proved require is_numbered(dug) and dug.size == timetable.size * trucks_per_train
@@ -101,6 +100,62 @@ pub fn Shift.from_seed(seed: Int, ground: Ground = :ordinary) -> Shift {
   var timetable: List<Contract> = [:bulk, :standard, :standard, :clean, :premium, :premium]
   rng.shuffle(edit timetable[1..])
   Shift(pit.dig(edit rng, timetable.size * trucks_per_train, ground), timetable)
+}
+
+// Makes a move, or fails with the reason that it's refused for.
+pub fn Shift.play(edit self, move: Move) {
+  claim never panics
+  claim fails == ((old self).refusal(move) is not none)
+  claim if fails { self == old self }
+  claim every reason: Refusal {
+    if fails reason { (old self).refusal(move) == reason }
+  }
+
+  if @refusal(move) is some(reason) { fail reason }
+
+  // So the loader's bill is far from overflowing.
+  prove tons_in(@yard.received) <= 120 * @yard.received.size
+  prove @loader_bill <= loader_fee * tons_in(@yard.received)
+  match move {
+    :tip(destination) => @yard.tip(@dug[@yard.received.size], destination)
+    :reclaim(pile, outlet) => @loader_bill += loader_fee * @yard.reclaim(pile, outlet).tons
+    :send_train => {
+      @departures.push(Departure { contract: @timetable[@departures.size], wagons: @yard.train })
+      @yard.ship()
+    }
+    :rush(number) => @rushes.push(Rush { number, trucks_tipped: @yard.received.size })
+  }
+}
+
+pub fn Shift.refusal(self, move: Move) -> Refusal? {
+  claim (result is none) == is_allowed(self, move)
+  claim if result is some(reason) { is_true_of(reason, self, move) }
+
+  if @is_over() { return :shift_over }
+  is_due = @trucks_until_due() == 0
+  match move {
+    :tip(_) if is_due => :train_due
+    :tip(:pile(pile)) if not @yard.has_room(:pile(pile)) => :pile_full
+    :reclaim(pile, _) if @yard.piles[pile].is_empty() => :pile_empty
+    :tip(:train) | :reclaim(_, :train) if not @yard.has_room(:train) => :train_full
+    :send_train if not is_due => :train_not_due
+    :rush(number) => @rush_refusal(number)
+    else => none
+  }
+}
+
+fn Shift.rush_refusal(self, number: Size) -> Refusal? {
+  claim if not @is_over() { (result is none) == is_allowed(self, :rush(number)) }
+  claim if not @is_over() and result is some(reason) { is_true_of(reason, self, :rush(number)) }
+
+  if @rushes_left() == 0 { return :no_rushes_left }
+  load = @dug.get(number - 1) else return :no_such_load
+  proof is_on_hand_or_gone(@yard, load)
+  if @lab().has_result(load) { return :has_result }
+  if @yard.dump.has(load) { return :dumped }
+  if @yard.shipped.has(load) { return :shipped }
+  if number > @yard.received.size + trucks_in_view { return :not_in_view }
+  none
 }
 
 // The loads that haven't been tipped, with the next one first.
@@ -161,287 +216,4 @@ pub fn Shift.lab_bill(self) -> Size {
 // The dollars that the trains have paid, less the loader's bill and the lab's.
 pub fn Shift.earnings(self) -> Int {
   @departures.sum(departure => departure.pay()) - @loader_bill - @lab_bill()
-}
-
-// The last row of the report is the sum of the three above it.
-pub proof fn the_report_adds_up(shift: Shift) {
-  require shift.is_over()
-
-  claim tons_in(shift.dug)
-    == tons_in(shift.yard.shipped) + tons_in(shift.yard.stockpiled()) + tons_in(shift.yard.dump)
-  claim iron_in(shift.dug)
-    == iron_in(shift.yard.shipped) + iron_in(shift.yard.stockpiled()) + iron_in(shift.yard.dump)
-}
-
-// The moves that the rules allow. This reads the shift's fields, and shares no helper with the
-// code.
-spec fn is_allowed(shift: Shift, move: Move) -> Bool {
-  yard = shift.yard
-  tipped_for_this_train = yard.received.size - shift.departures.size * trucks_per_train
-  shift.departures.size < shift.timetable.size and match move {
-    :tip(destination) => tipped_for_this_train < trucks_per_train and can_take(yard, destination)
-    :reclaim(pile, outlet) => yard.piles[pile].size > 0 and can_take(yard, destination_of(outlet))
-    :send_train => tipped_for_this_train == trucks_per_train
-    :rush(number) => shift.rushes.size < rushes_per_shift
-      and 1 <= number <= shift.dug.size
-      and not is_known(shift, number)
-      and can_be_sampled(shift, shift.dug[number - 1])
-  }
-}
-
-// Whether the load with this number has its result, while the shift is on.
-spec fn is_known(shift: Shift, number: Int) -> Bool {
-  number + lab.delay <= shift.yard.received.size
-    or any rush in shift.rushes { rush.number == number }
-}
-
-spec fn can_be_sampled(shift: Shift, load: Load) -> Bool {
-  yard = shift.yard
-  yard.received.size < load.number <= yard.received.size + trucks_in_view
-    or yard.train.has(load)
-    or any pile in yard.piles { pile.has(load) }
-}
-
-spec fn can_take(yard: Yard, destination: Destination) -> Bool {
-  match destination {
-    :train => yard.train.size < wagons_per_train
-    :pile(pile) => yard.piles[pile].size < layers_per_pile
-    :dump => true
-  }
-}
-
-// Whether this is an honest thing to tell the player about that move.
-spec fn is_true_of(reason: Refusal, shift: Shift, move: Move) -> Bool {
-  match reason {
-    :shift_over => shift.departures.size == shift.timetable.size
-    :train_due => move is :tip(_) and is_allowed(shift, :send_train)
-    :train_not_due => move is :send_train and is_allowed(shift, :tip(:dump))
-    :train_full => move is :tip(:train) | :reclaim(_, :train) and not can_take(shift.yard, :train)
-    :pile_full => move is :tip(:pile(pile)) and not can_take(shift.yard, :pile(pile))
-    :pile_empty => move is :reclaim(pile, _) and shift.yard.piles[pile].is_empty()
-    :no_rushes_left => move is :rush(_) and shift.rushes.size == rushes_per_shift
-    :no_such_load => move is :rush(number) and every load in shift.dug { load.number != number }
-    :has_result =>
-      move is :rush(number) and 1 <= number <= shift.dug.size and is_known(shift, number)
-    :dumped => move is :rush(number) and any load in shift.yard.dump { load.number == number }
-    :shipped => move is :rush(number) and any load in shift.yard.shipped { load.number == number }
-    :not_in_view =>
-      move is :rush(number) and shift.yard.received.size + trucks_in_view < number <= shift.dug.size
-  }
-}
-
-pub fn Shift.refusal(self, move: Move) -> Refusal? {
-  claim (result is none) == is_allowed(self, move)
-  claim if result is some(reason) { is_true_of(reason, self, move) }
-
-  if @is_over() { return :shift_over }
-  is_due = @trucks_until_due() == 0
-  match move {
-    :tip(_) if is_due => :train_due
-    :tip(:pile(pile)) if not @yard.has_room(:pile(pile)) => :pile_full
-    :reclaim(pile, _) if @yard.piles[pile].is_empty() => :pile_empty
-    :tip(:train) | :reclaim(_, :train) if not @yard.has_room(:train) => :train_full
-    :send_train if not is_due => :train_not_due
-    :rush(number) => @rush_refusal(number)
-    else => none
-  }
-}
-
-fn Shift.rush_refusal(self, number: Size) -> Refusal? {
-  claim if not @is_over() { (result is none) == is_allowed(self, :rush(number)) }
-  claim if not @is_over() and result is some(reason) { is_true_of(reason, self, :rush(number)) }
-
-  if @rushes_left() == 0 { return :no_rushes_left }
-  load = @dug.get(number - 1) else return :no_such_load
-  proof is_on_hand_or_gone(@yard, load)
-  if @lab().has_result(load) { return :has_result }
-  if @yard.dump.has(load) { return :dumped }
-  if @yard.shipped.has(load) { return :shipped }
-  if number > @yard.received.size + trucks_in_view { return :not_in_view }
-  none
-}
-
-pub proof fn the_player_is_never_stuck(shift: Shift) {
-  claim shift.is_over() or shift.refusal(:tip(:dump)) is none or shift.refusal(:send_train) is none
-}
-
-// This is for claims, which can't call a method that edits.
-pub fn after_move(shift: Shift, move: Move) -> Shift {
-  var after = copy shift
-  after.play(move) catch _ {}
-  after
-}
-
-// The loads that are aboard after these moves, or as the train leaves if one of them sends it. This
-// is for claims, which can't call a method that edits.
-pub fn Shift.train_after(self, moves: [Move]) -> List<Load> {
-  claim never panics
-
-  // No moves put more loads on a train than were counted, or disturb those that were aboard.
-  claim @yard.train.size <= result.size <= @yard.train.size + @fillable_wagons()
-  claim result[..@yard.train.size] == @yard.train
-
-  var later = copy self
-  for move in moves {
-    invariant later.yard.train.size + later.fillable_wagons()
-      <= @yard.train.size + @fillable_wagons()
-    invariant @yard.train.size <= later.yard.train.size
-      and later.yard.train[..@yard.train.size] == @yard.train
-
-    if move is :send_train and later.refusal(move) is none { break }
-    later.play(move) catch _ {}
-  }
-
-  later.yard.train
-}
-
-// No shift has more moves to go than this: two for a truck, and one for a layer, a train or a rush.
-spec fn most_moves_left(shift: Shift) -> Int {
-  yard = shift.yard
-  layers = yard.piles[0].size + yard.piles[1].size + yard.piles[2].size
-  trains = shift.timetable.size - shift.departures.size
-  2 * (shift.dug.size - yard.received.size) + layers + trains + rushes_per_shift - shift.rushes.size
-}
-
-spec fn loads_at(yard: Yard, destination: Destination) -> [Load] {
-  match destination {
-    :train => yard.train
-    :pile(pile) => yard.piles[pile]
-    :dump => yard.dump
-  }
-}
-
-spec fn destination_of(outlet: Outlet) -> Destination {
-  if outlet is :train { :train } else { :dump }
-}
-
-pub fn Shift.play(edit self, move: Move) {
-  claim never panics
-  claim fails == ((old self).refusal(move) is not none)
-  claim if fails { self == old self }
-  claim every reason: Refusal {
-    if fails reason { (old self).refusal(move) == reason }
-  }
-
-  claim @dug == old @dug and @timetable == old @timetable
-
-  // Every move brings the end nearer, so no shift can go on forever.
-  claim if succeeds { 0 <= most_moves_left(self) < most_moves_left(old self) }
-
-  // No move lets a train end up with more loads than were counted for it.
-  claim if move is not :send_train {
-    @yard.train.size + @fillable_wagons() <= (old @yard).train.size + (old self).fillable_wagons()
-  }
-
-  // Loading it takes just one off the count, so every wagon that's counted can really be filled.
-  claim if succeeds and move is :tip(:train) | :reclaim(_, :train) {
-    @fillable_wagons() == (old self).fillable_wagons() - 1
-  }
-
-  // A tip puts the next truck's load where the player asked, and no other load moves.
-  claim if succeeds and move is :tip(destination) {
-    every place: Destination {
-      loads_at(@yard, place)
-        == if place == destination {
-          loads_at(old @yard, place) + [(old self).line()[0]]
-        } else {
-          loads_at(old @yard, place)
-        }
-    }
-  }
-
-  // A reclaim takes that pile's top layer to where the player asked, and no other load moves.
-  claim if succeeds and move is :reclaim(pile, outlet) {
-    (old @yard).piles[pile].last() is some(top) and every place: Destination {
-      if place == :pile(pile) {
-        loads_at(@yard, place) + [top] == loads_at(old @yard, place)
-      } else if place == destination_of(outlet) {
-        loads_at(@yard, place) == loads_at(old @yard, place) + [top]
-      } else {
-        loads_at(@yard, place) == loads_at(old @yard, place)
-      }
-    }
-  }
-
-  // A train takes all of its own loads away and no others, and nothing else ships a load.
-  claim if succeeds and move is :send_train {
-    @yard.shipped == (old @yard).shipped + (old @yard).train
-      and @yard.train.is_empty()
-      and @yard.piles == (old @yard).piles
-      and @yard.dump == (old @yard).dump
-  } else {
-    @yard.shipped == (old @yard).shipped
-  }
-
-  // A rush moves no ore, and nothing else is billed as one.
-  claim if succeeds and move is :rush(number) {
-    @yard == old @yard
-      and @rushes == old @rushes + [Rush { number, trucks_tipped: @yard.received.size }]
-  } else {
-    @rushes == old @rushes
-  }
-
-  // It buys the truth about that load, which was still a secret, and nothing about any other.
-  claim if succeeds and move is :rush(number) {
-    every load in @dug {
-      shown = @lab().reading(load)
-      if load.number == number {
-        not (old self).lab().has_result(load)
-          and shown.worst() == load.truth
-          and shown.best() == load.truth
-      } else {
-        shown == (old self).lab().reading(load)
-      }
-    }
-  }
-
-  // Only a tip moves the line of trucks, and then by one.
-  claim if succeeds and move is :tip(_) {
-    @line() == (old self).line()[1..]
-  } else {
-    @line() == (old self).line()
-  }
-
-  // The loader charges for each ton of the layer that it lifts, and for nothing else.
-  claim if succeeds and move is :reclaim(pile, _) {
-    (old @yard).piles[pile].last() is some(top)
-      and @loader_bill == old @loader_bill + loader_fee * top.tons
-  } else {
-    @loader_bill == old @loader_bill
-  }
-
-  // Only sending a train adds one to those that pay, and it has just the loads that were aboard.
-  claim if succeeds and move is :send_train {
-    @departures.size == old @departures.size + 1
-      and @departures[..old @departures.size] == old @departures
-      and @departures[old @departures.size].wagons == (old @yard).train
-  } else {
-    @departures == old @departures
-  }
-
-  // A train adds its pay under the contract that was on show, and only the two bills take any away.
-  claim if (old self).earnings() returns before and @earnings() returns after {
-    if succeeds and move is :send_train {
-      (old self).contract() is some(contract) and after == before + contract.pay((old @yard).train)
-    } else if succeeds and move is :rush(_) {
-      after == before - rush_fee
-    } else {
-      after == before - (@loader_bill - old @loader_bill)
-    }
-  }
-
-  if @refusal(move) is some(reason) { fail reason }
-
-  // So the loader's bill is far from overflowing.
-  prove tons_in(@yard.received) <= 120 * @yard.received.size
-  prove @loader_bill <= loader_fee * tons_in(@yard.received)
-  match move {
-    :tip(destination) => @yard.tip(@dug[@yard.received.size], destination)
-    :reclaim(pile, outlet) => @loader_bill += loader_fee * @yard.reclaim(pile, outlet).tons
-    :send_train => {
-      @departures.push(Departure { contract: @timetable[@departures.size], wagons: @yard.train })
-      @yard.ship()
-    }
-    :rush(number) => @rushes.push(Rush { number, trucks_tipped: @yard.received.size })
-  }
 }

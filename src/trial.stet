@@ -2,7 +2,10 @@
 import ./forecast { a_forecast_ends_exact, blend_range }
 import ./gain { gain_range }
 import ./ore { Estimate, blend, lies_within }
-import ./shift { Move, Refusal, Shift, after_move, loader_fee }
+import ./shift {
+  Move, Refusal, Shift, after_move, loader_fee, what_a_reclaim_does, what_a_tip_does,
+  what_sending_a_train_does,
+}
 import ./yard { Pile }
 
 // Where the train's next load could come from.
@@ -106,4 +109,13 @@ pub proof fn a_try_never_misleads(
       and sent.earnings() returns after {
     answer.least_gain <= (at_move - at_try) + (after - before) - as_it_stood <= answer.most_gain
   }
+
+  if shift.refusal(source.move()) is none {
+    match source {
+      :truck => what_a_tip_does(shift, :train)
+      :pile(pile) => what_a_reclaim_does(shift, pile, :train)
+    }
+  }
+
+  what_sending_a_train_does(later)
 }
