@@ -61,17 +61,16 @@ pub fn App.play(edit self, move: Move) {
   claim @screen
     == if @shift.departures.size > (old @shift).departures.size { :receipt(0) } else { old @screen }
 
-  before = @shift
+  taken = @shift.load_for(move)
   @shift.play(move) catch reason {
     @notice = :refused(reason)
     return
   }
 
-  @notice = match move {
-    :tip(_) => :moved(before.line()[0])
-    :reclaim(pile, _) => :moved(before.yard.piles[pile].last() else panic("the pile had a layer"))
-    :send_train => :nothing
-    :rush(number) => :rushed(before.dug[number - 1])
+  @notice = match taken {
+    some(load) if move is :rush(_) => :rushed(load)
+    some(load) => :moved(load)
+    none => :nothing
   }
 
   if move is :send_train { @screen = :receipt(0) }

@@ -116,14 +116,36 @@ pub fn Shift.play(edit self, move: Move) {
   // So the loader's bill is far from overflowing.
   prove tons_in(@yard.received) <= 120 * @yard.received.size
   prove @loader_bill <= loader_fee * tons_in(@yard.received)
+  charge = @loader_charge(move)
   match move {
     :tip(destination) => @yard.tip(@dug[@yard.received.size], destination)
-    :reclaim(pile, outlet) => @loader_bill += loader_fee * @yard.reclaim(pile, outlet).tons
+    :reclaim(pile, outlet) => _ = @yard.reclaim(pile, outlet)
     :send_train => {
       @departures.push(Departure { contract: @timetable[@departures.size], wagons: @yard.train })
       @yard.ship()
     }
     :rush(number) => @rushes.push(Rush { number, trucks_tipped: @yard.received.size })
+  }
+
+  @loader_bill += charge
+}
+
+// The load that a move would tip, lift or rush, if there is one.
+pub fn Shift.load_for(self, move: Move) -> Load? {
+  match move {
+    :tip(_) => @line().first()
+    :reclaim(pile, _) => @yard.piles[pile].last()
+    :send_train => none
+    :rush(number) => @dug.get(number - 1)
+  }
+}
+
+// The dollars that the loader would charge for a move.
+pub fn Shift.loader_charge(self, move: Move) -> Size {
+  if move is :reclaim(_, _) and @load_for(move) is some(layer) {
+    loader_fee * layer.tons
+  } else {
+    0
   }
 }
 
@@ -149,7 +171,7 @@ fn Shift.rush_refusal(self, number: Size) -> Refusal? {
   claim if not @is_over() and result is some(reason) { is_true_of(reason, self, :rush(number)) }
 
   if @rushes_left() == 0 { return :no_rushes_left }
-  load = @dug.get(number - 1) else return :no_such_load
+  load = @load_for(:rush(number)) else return :no_such_load
   proof is_on_hand_or_gone(@yard, load)
   if @lab().has_result(load) { return :has_result }
   if @yard.dump.has(load) { return :dumped }

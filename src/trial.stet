@@ -3,8 +3,7 @@ import ./forecast { a_forecast_ends_exact, blend_range }
 import ./gain { gain_range }
 import ./ore { Estimate, blend, lies_within }
 import ./shift {
-  Move, Refusal, Shift, after_move, loader_fee, what_a_reclaim_does, what_a_tip_does,
-  what_sending_a_train_does,
+  Move, Refusal, Shift, after_move, what_a_reclaim_does, what_a_tip_does, what_sending_a_train_does,
 }
 import ./yard { Pile }
 
@@ -56,12 +55,8 @@ pub fn Trial.of(shift: Shift, source: Source) -> Trial {
 
   if shift.refusal(source.move()) is some(reason) { fail reason }
   contract = shift.contract() else panic("the shift isn't over")
-  load = match source {
-    :truck => shift.line()[0]
-    :pile(pile) => shift.yard.piles[pile].last() else panic("the pile has a layer")
-  }
-
-  fee = if source is :truck { 0 } else { loader_fee * load.tons }
+  load = shift.load_for(source.move()) else panic("the move is allowed, so it has a load")
+  fee = shift.loader_charge(source.move())
   prove if after_move(shift, source.move()) returns loaded {
     loaded.yard.train == shift.yard.train + [load] and loaded.loader_bill == shift.loader_bill + fee
   }
