@@ -97,14 +97,14 @@ pub fn App.ask_which_load(edit self) { @screen = :rush_question("") }
 // digits.
 pub fn App.answer_which_load(edit self, digits: Str) {
   @screen = :control_room
-  number = if digits.is_empty() { @shift.yard.received.size + 1 } else { digits.to_int() }
-  if @shift.rushes_left() == 0 {
-    @notice = :refused(:no_rushes_left)
-  } else if number is some(any_number) and Size.of(any_number) is some(size) {
-    @play(:rush(size))
-  } else {
-    @notice = :refused(:no_such_load)  // It's too large to be a number at all.
-  }
+  @play(:rush(if digits.is_empty() { @shift.yard.received.size + 1 } else { load_number(digits) }))
+}
+
+// No load is numbered 0, so that stands for a number that's too large to hold. The shift then gives
+// the reason for refusing it, as it does for any other.
+fn load_number(digits: Str) -> Size {
+  number = digits.to_int() else return 0
+  Size.of(number) else 0
 }
 
 // Digs the same seed in the other kind of ground, unless the shift has begun.

@@ -110,10 +110,10 @@ fn draw_advice(edit frame: Frame) {
   paint.heading(edit frame, 0, 2, paint.columns, "The advice")
   draw_text(edit frame, 3, limits)
   for at, (answer, meaning) in [
-    ("any ore will do", "even with the worst ore, the train meets its limit"),
-    ("the rest can't fix it", "even with the best ore, the train misses its limit"),
-    ("the rest needs ≥ or ≤", "the least iron, or most impurity, that's enough"),
-    ("a fix is a long shot", "no grade within the pit's limits is enough"),
+    (words.any_ore, "even with the worst ore, the train meets its limit"),
+    (words.past_fixing, "even with the best ore, the train misses its limit"),
+    ("{words.rest_needs} ≥ or ≤", "the least iron, or most impurity, that's enough"),
+    (words.long_shot, "no grade within the pit's limits is enough"),
   ] {
     frame.put(4, 9 + at, answer, paint.strong)
     frame.put(28, 9 + at, meaning, paint.plain)

@@ -4,6 +4,8 @@ import ./shift { Move }
 import ./trial { Source }
 import ./yard { pile_count }
 
+const truck_to_train: Char = 't'
+
 pub data PileKeys { tip: Char, to_train: Char, to_dump: Char }
 
 // Each pile's keys are one column of the keyboard.
@@ -15,7 +17,7 @@ pub const pile_keys: [PileKeys; pile_count] = [
 
 pub fn move_keys() -> List<(Key, Move)> {
   var all: List<(Key, Move)> = [
-    (:char('t'), :tip(:train)),
+    (:char(truck_to_train), :tip(:train)),
     (:char('w'), :tip(:dump)),
     (:enter, :send_train),
   ]
@@ -29,9 +31,7 @@ pub fn move_keys() -> List<(Key, Move)> {
 }
 
 // Each is the capital of the key that would load the train from there.
-pub const try_keys: List<(Key, Source)> = [
-  (:char('T'), :truck),
-  (:char('A'), :pile(0)),
-  (:char('S'), :pile(1)),
-  (:char('D'), :pile(2)),
-]
+pub const try_keys = [try_key(truck_to_train, :truck)]
+  + List.filled_by(pile_count, pile => try_key(pile_keys[pile].to_train, :pile(pile)))
+
+fn try_key(letter: Char, source: Source) -> (Key, Source) { (:char(letter.upper_ascii()), source) }

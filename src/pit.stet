@@ -1,6 +1,6 @@
 // The pit, which digs all of a shift's loads before the first truck arrives.
 import random { Rng }
-import ./ore { Estimate, Load, Quality, Span }
+import ./ore { Estimate, Load, Quality, Span, least_tons, most_tons }
 
 // A mixed shift is dug along the edge of the ore, where some loads could be almost anything.
 pub type Ground = ordinary | mixed
@@ -58,7 +58,7 @@ fn dig_load(edit rng: Rng, face: Face, number: Size) -> Load {
   impurity = percent_span(face.impurity + rng.between(0, 1), width: rng.between(2, 3))
   estimate = Estimate { iron, impurity }
   truth = draw_truth(edit rng, estimate)
-  Load(number, rng.between(80, 120), estimate, truth)
+  Load(number, rng.between(least_tons, most_tons), estimate, truth)
 }
 
 // The truth is equally likely to be anywhere in the estimate, so the estimate gives nothing away.

@@ -1,6 +1,6 @@
 // The train that's being loaded, and how its blend compares with its contract.
 import extra/tui { Frame, Style }
-import ./advice { Advice, Need }
+import ./advice { Advice }
 import ./contract { Contract }
 import ./forecast { blend_range, pay_range }
 import ./lab { Lab }
@@ -109,15 +109,6 @@ fn gauge_cell(margin: Int) -> Int { margin.floor_div(tenths_per_cell) }
 
 fn draw_advice(edit frame: Frame, row: Int, shift: Shift, lab: Lab, contract: Contract) {
   advice = Advice.of(lab, contract, shift.yard.train, shift.fillable_wagons()) else return
-  frame.put(advice_column, row, advice_text("≥", advice.iron), plain)
-  frame.put(advice_column, row + 1, advice_text("≤", advice.impurity), plain)
-}
-
-fn advice_text(sign: Str, need: Need) -> Text {
-  match need {
-    :any_ore => "any ore will do"
-    :grade(grade) => "the rest needs {sign} {words.grade(grade)}"
-    :long_shot => "a fix is a long shot"
-    :past_fixing => "the rest can't fix it"
-  }
+  frame.put(advice_column, row, words.need("≥", advice.iron), plain)
+  frame.put(advice_column, row + 1, words.need("≤", advice.impurity), plain)
 }

@@ -1,4 +1,5 @@
-// How figures and refusals are written on the screen.
+// How figures, advice and refusals are written on the screen.
+import ./advice { Need }
 import ./ore { Grade, Span }
 import ./shift { Refusal }
 
@@ -37,6 +38,22 @@ pub fn gain(least: Int, most: Int) -> Text {
 expect gain(0, 0) == "Gains $0." and gain(0, 7623) == "Gains $0–$7,623."
 expect gain(-300, -300) == "Loses $300." and gain(-2298, 0) == "Loses $0–$2,298."
 expect gain(-300, 7623) == "Between -$300 and +$7,623."
+
+// The advice's four answers, which the rules screen quotes.
+pub const any_ore = "any ore will do"
+pub const rest_needs = "the rest needs"
+pub const long_shot = "a fix is a long shot"
+pub const past_fixing = "the rest can't fix it"
+
+// The sign is "≥" for iron, and "≤" for impurity.
+pub fn need(sign: Str, answer: Need) -> Text {
+  match answer {
+    :any_ore => any_ore
+    :grade(tenths) => "{rest_needs} {sign} {grade(tenths)}"
+    :long_shot => long_shot
+    :past_fixing => past_fixing
+  }
+}
 
 pub table refusal(reason: Refusal) -> Str {
   :shift_over     => "The shift is over."
