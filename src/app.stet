@@ -7,13 +7,13 @@ import ./trial { Source, Trial }
 // What came of the last key.
 pub type Notice = nothing | moved(Load) | rushed(Load) | tried(Trial) | refused(Refusal)
 
-// The pages of the rules.
-pub type Page = basics | gambles | advice
+// The pages of the rules. The extras are rushes, mixed ground and tries.
+pub type Page = basics | extras | advice
 
 pub table next_page(page: Page) -> Page {
-  :basics  => :gambles
-  :gambles => :advice
-  :advice  => :basics
+  :basics => :extras
+  :extras => :advice
+  :advice => :basics
 }
 
 pub type Screen =

@@ -17,9 +17,16 @@ const results_shown = 4
 const trucks_row = 1
 const train_row = 6
 const piles_row = 14
-const status_row = 21
+const tally_row = 21
+const status_row = 22
+const keys_row = 23
 
+// The lab has the top right corner, down to the row of the train's heading. The headings to its
+// left stop one cell short of it.
 const lab_column = 58
+const lab_width = paint.columns - lab_column
+const width_beside_lab = lab_column - 1
+
 const pile_width = 20
 const answer_width = 40
 
@@ -28,15 +35,17 @@ pub fn draw(edit frame: Frame, app: App) {
   lab = app.shift.lab()
   draw_trucks(edit frame, app.shift, lab, contract)
   draw_results(edit frame, app.shift, lab, contract)
-  train_panel.draw(edit frame, train_row, app.shift, lab, contract)
   draw_rushes_left(edit frame, app.shift)
+  train_panel.draw(edit frame, train_row, width_beside_lab, app.shift, lab, contract)
   for pile in 0..pile_count { draw_pile(edit frame, pile, app.shift.yard, lab, contract) }
   draw_timetable(edit frame, app.shift)
-  frame.put(0, status_row, tally(app.shift.yard), faint)
+  frame.put(0, tally_row, tally(app.shift.yard), faint)
   if app.screen is :rush_question(digits) {
     draw_question(edit frame, digits, app.shift)
+    draw_question_keys(edit frame, digits, app.shift)
   } else {
     draw_status(edit frame, app, contract)
+    draw_keys(edit frame)
   }
 }
 
@@ -48,7 +57,7 @@ fn draw_trucks(edit frame: Frame, shift: Shift, lab: Lab, contract: Contract) {
     "{remaining} more before the train leaves"
   }
 
-  paint.heading(edit frame, 0, trucks_row, lab_column - 1, "Trucks · {title}")
+  paint.heading(edit frame, 0, trucks_row, width_beside_lab, "Trucks · {title}")
   if shift.line().is_empty() {
     return frame.put(2, trucks_row + 2, "That was the last truck.", faint)
   }
@@ -70,7 +79,7 @@ fn draw_trucks(edit frame: Frame, shift: Shift, lab: Lab, contract: Contract) {
 
 // The newest result is at the top, with where its load has got to by now.
 fn draw_results(edit frame: Frame, shift: Shift, lab: Lab, contract: Contract) {
-  paint.heading(edit frame, lab_column, trucks_row, paint.columns - lab_column, "Lab results")
+  paint.heading(edit frame, lab_column, trucks_row, lab_width, "Lab results")
   results = lab.results(shift.dug)
   if results.is_empty() {
     frame.put(lab_column + 1, trucks_row + 1, "None yet.", faint)
@@ -85,11 +94,10 @@ fn draw_results(edit frame: Frame, shift: Shift, lab: Lab, contract: Contract) {
   }
 }
 
-// This closes the lab's list, so it's drawn over the end of the train's heading.
+// This line closes the lab's list.
 fn draw_rushes_left(edit frame: Frame, shift: Shift) {
   left = shift.rushes_left().with_noun("rush", "rushes")
-  frame.put(lab_column - 1, train_row, " ", plain)
-  frame.put(lab_column + 1, train_row, " {left} left ", plain)
+  paint.heading(edit frame, lab_column, train_row, lab_width, "{left} left", plain)
 }
 
 fn whereabouts(yard: Yard, load: Load) -> Text {
@@ -140,18 +148,20 @@ fn draw_timetable(edit frame: Frame, shift: Shift) {
 
 fn draw_status(edit frame: Frame, app: App, contract: Contract) {
   if app.notice is :refused(reason) {
-    frame.put(0, status_row + 1, words.refusal(reason), Style { ..paint.bad, bold: true })
+    frame.put(0, status_row, words.refusal(reason), Style { ..paint.bad, bold: true })
   } else if app.notice is :tried(answer) {
     draw_trial(edit frame, answer, contract)
   } else if app.shift.trucks_until_due() == 0 {
-    frame.put(0, status_row + 1, due_prompt(app.shift.yard), Style { ..paint.doubtful, bold: true })
+    frame.put(0, status_row, due_prompt(app.shift.yard), Style { ..paint.doubtful, bold: true })
   } else if app.notice is :moved(load) {
-    frame.put(0, status_row + 1, "#{load.number} → {whereabouts(app.shift.yard, load)}", plain)
+    frame.put(0, status_row, "#{load.number} → {whereabouts(app.shift.yard, load)}", plain)
   } else if app.notice is :rushed(load) {
-    frame.put(0, status_row + 1, "#{load.number} was rushed, for {words.dollars(rush_fee)}.", plain)
+    frame.put(0, status_row, "#{load.number} was rushed, for {words.dollars(rush_fee)}.", plain)
   }
+}
 
-  paint.key_hints(edit frame, 0, status_row + 2, [
+fn draw_keys(edit frame: Frame) {
+  paint.key_hints(edit frame, 0, keys_row, [
     ("t", "train"),
     ("1 2 3", "stockpile"),
     ("w", "dump"),
@@ -172,7 +182,7 @@ fn draw_trial(edit frame: Frame, answer: Trial, contract: Contract) {
     (words.span(impurity), paint.impurity_style(impurity, contract)),
     (". {words.gain(answer.least_gain, answer.most_gain)}", plain),
   ] {
-    frame.put(column, status_row + 1, text, style)
+    frame.put(column, status_row, text, style)
     column += text.char_count()
   }
 }
@@ -185,21 +195,22 @@ fn draw_question(edit frame: Frame, digits: Str, shift: Shift) {
     "{digits}"
   }
 
-  frame.put(0, status_row + 1, "Rush which load? {answer}_", strong)
+  frame.put(0, status_row, "Rush which load? {answer}_", strong)
   terms_column = pile_count * pile_width + 1
   if shift.rushes_left() == 0 {
-    frame.put(terms_column, status_row + 1, "No rushes are left.", Style {
-      ..paint.bad,
-      bold: true,
-    })
+    frame.put(terms_column, status_row, "No rushes are left.", Style { ..paint.bad, bold: true })
+  } else {
+    frame.put(terms_column, status_row, "It costs {words.dollars(rush_fee)}.", plain)
+  }
+}
 
-    return paint.key_hints(edit frame, 0, status_row + 2, [("Esc", "cancel"), ("q", "quit")])
+fn draw_question_keys(edit frame: Frame, digits: Str, shift: Shift) {
+  if shift.rushes_left() == 0 {
+    return paint.key_hints(edit frame, 0, keys_row, [("Esc", "cancel"), ("q", "quit")])
   }
 
-  frame.put(terms_column, status_row + 1, "It costs {words.dollars(rush_fee)}.", plain)
-
   means_next_truck = digits.is_empty() and not shift.line().is_empty()
-  paint.key_hints(edit frame, 0, status_row + 2, [
+  paint.key_hints(edit frame, 0, keys_row, [
     ("0–9", "its number"),
     ("Enter", if means_next_truck { "the next truck" } else { "rush it" }),
     ("Backspace", "correct"),

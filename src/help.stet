@@ -13,7 +13,7 @@ import ./yard { layers_per_pile, wagons_per_train }
 pub fn draw(edit frame: Frame, page: Page, app: App) {
   match page {
     :basics => draw_basics(edit frame)
-    :gambles => draw_gambles(edit frame)
+    :extras => draw_extras(edit frame)
     :advice => draw_advice(edit frame)
   }
 
@@ -59,7 +59,7 @@ fn draw_basics(edit frame: Frame) {
   frame.put(51, 22, "and red doesn't.", paint.bad)
 }
 
-fn draw_gambles(edit frame: Frame) {
+fn draw_extras(edit frame: Frame) {
   rushing = """
     For ${rush_fee}, the lab gives you one load's exact figures at once. No truck
     moves meanwhile. You get {rushes_per_shift} rushes a shift, in either kind of ground.

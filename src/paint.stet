@@ -84,9 +84,16 @@ pub fn grades(edit frame: Frame, column: Int, row: Int, load: Load, lab: Lab, co
   )
 }
 
-pub fn heading(edit frame: Frame, column: Int, row: Int, width: Size, title: Str) {
+pub fn heading(
+  edit frame: Frame,
+  column: Int,
+  row: Int,
+  width: Size,
+  title: Str,
+  style: Style = strong,
+) {
   frame.put(column, row, "─".repeat(width), faint)
-  frame.put(column + 1, row, " {title} ", strong)
+  frame.put(column + 1, row, " {title} ", style)
 }
 
 // Each hint is a key and what it does.

@@ -24,11 +24,18 @@ const advice_column = 57
 const gauge_reach = 12
 const tenths_per_cell = 2
 
-// Takes eight rows, from `row` down.
-pub fn draw(edit frame: Frame, row: Int, shift: Shift, lab: Lab, contract: Contract) {
+// Takes eight rows, from `row` down. They're as wide as the screen, apart from the heading.
+pub fn draw(
+  edit frame: Frame,
+  row: Int,
+  heading_width: Size,
+  shift: Shift,
+  lab: Lab,
+  contract: Contract,
+) {
   loads = shift.yard.train
   title = "Train {shift.departures.size + 1} of {shift.timetable.size} · {contract.title}"
-  paint.heading(edit frame, 0, row, paint.columns, title)
+  paint.heading(edit frame, 0, row, heading_width, title)
   draw_train(edit frame, 0, row + 1, loads, lab)
   for at, load in loads {
     paint.stacked_grades(edit frame, wagon_column(at) - 1, row + 3, load, lab, contract)

@@ -32,9 +32,9 @@ test "random keys reach the report, and every screen on the way can be drawn" {
   expect game.press("").contains("Where it all went")
 }
 
-const help_screen: Str = embed "golden/help.txt"
-const second_help_screen: Str = embed "golden/second_help.txt"
-const third_help_screen: Str = embed "golden/third_help.txt"
+const basics_page: Str = embed "golden/help_basics.txt"
+const extras_page: Str = embed "golden/help_extras.txt"
+const advice_page: Str = embed "golden/help_advice.txt"
 const control_room_screen: Str = embed "golden/control_room.txt"
 const question_screen: Str = embed "golden/rush_question.txt"
 const receipt_screen: Str = embed "golden/receipt.txt"
@@ -42,9 +42,9 @@ const report_screen: Str = embed "golden/report.txt"
 
 // The other tests read figures. These pin the labels, the keys and the rules' own numbers.
 test "each screen is as its picture in golden/ shows it" {
-  expect sample_game().press("?").lines() == help_screen.lines()
-  expect sample_game().press("? ").lines() == second_help_screen.lines()
-  expect sample_game().press("?  ").lines() == third_help_screen.lines()
+  expect sample_game().press("?").lines() == basics_page.lines()
+  expect sample_game().press("? ").lines() == extras_page.lines()
+  expect sample_game().press("?  ").lines() == advice_page.lines()
   expect sample_game().press("wwttt1awwwwww\r").lines() == receipt_screen.lines()
   expect sample_game().press("wwttt1awwwwww\r\r2t23t12wt").lines() == control_room_screen.lines()
   expect sample_game().press("1tr\rr1\rr").lines() == question_screen.lines()
