@@ -30,8 +30,10 @@
 ## Other rules that a player would notice
 ### The ore
 - One figure stands for all impurities.
-- A load's weight is shown exactly. It stays whole, as one layer or one wagon.
+- A load weighs 80 to 120 tons, which is shown exactly. It stays whole, as one layer or one wagon.
 - Ore comes in runs of four trucks from one face of the pit, and every 24 trucks visit all six faces.
+- In mixed ground, every third truck shows 52–70 iron and 1–9 impurity instead. The weights, the contracts
+  and the other 48 loads are those of the seed's ordinary shift.
 - A load can't be taken off the train or the dump, or moved from one pile to another.
 
 ### Trains and earnings
@@ -48,25 +50,45 @@
 - The ranks begin at $300,000, $380,000, $450,000 and $500,000.
 
 ### The advice
+- It counts the wagons that can still be filled. That's the lesser of the empty wagons, and the trucks
+  still to be tipped before the train is due plus all the layers on the piles, buried or not. If that's
+  none, there's no advice.
+- It goes by the pit's limits, and by nothing else about loads to come, not even the weights on show.
+  For iron and for impurity separately, it gives the first of these that applies:
+  - "any ore will do", if even the worst such ore can't make the train miss that limit, whatever the
+    loads aboard turn out to be.
+  - "the rest can't fix it", if even the best such ore can't make the train meet it, whatever they turn
+    out to be.
+  - A grade from within those limits, as in "the rest needs ≥ 58.4".
+  - "a fix is a long shot", if no grade within them is enough.
+- The advised grade is the least iron, or the most impurity, that's enough whatever the loads to come
+  weigh. It supposes that every wagon that's counted is filled, and that a load aboard with no result is
+  in the middle of its range. A load that misses the grade may still do.
 - While a result is out, the advice can give the pit's worst grade, such as "≤ 12.0", or call a fix a
   long shot, where the result would make it sure.
 
 ### Rushes and tries
-- The rush question takes digits, Backspace, Enter, Esc and `q`, and ignores every other key, even `?`.
-  Enter alone after the last truck is refused, since there's no such load.
-- A rush is refused for one reason. Having none left comes first. Otherwise a load that has its result
-  is refused for that, wherever it is.
+- A rush gives its result at once, and takes no time. The load has to be without a result, and be one of
+  the four trucks in view, on the train or on a pile, even buried.
+- At the rush question, Enter rushes the number that's typed, Backspace corrects, Esc cancels and `q`
+  works as ever. Every other key is ignored, even `?`. Enter alone means the next truck, so after the
+  last truck it's refused, since there's no such load.
+- A refused rush costs nothing, and has one reason. With none left, `r` still asks, says that there are
+  none, and refuses every answer for that. Otherwise a load that has its result is refused for that,
+  wherever it is.
 - The lab's list is in the order that results came. A rushed load isn't listed again at its usual turn.
-- A try's answer stays through the rules screen and a canceled rush. A refusal replaces it, and
-  switching the ground clears it.
-- A try's range of gains takes the loads aboard to be the same ore with the new load as without it. So
+- A try's gain is what the train would pay with that load, less what it would pay as it stands, less any
+  loader's fee. Its range takes the loads aboard to be the same ore with the new load as without it, so
   it's usually much narrower than the gap between the two ranges of pay.
+- A try's answer stays until the next move, try or rush, even when the train is due, and through the
+  rules screen and a canceled rush. A refusal replaces it, and switching the ground clears it.
 
 ### The keys and the terminal
 - Space goes from the last page of the rules to the first.
 - `m` works on any page of the rules, and is offered only while it works. A rush that's refused or
   canceled doesn't stop it. `n` and `r` on the report keep the kind of shift.
-- Nothing is saved, and Ctrl-C quits without asking.
+- Nothing is saved. `q` quits at once before the first truck or rush, and on the report. Ctrl-C never
+  asks.
 - Capitals do nothing, apart from `T`, `A`, `S`, `D` and `R` in the control room. So `R` doesn't replay
   a shift from its report.
 - Alt and a key counts as Esc and then that key, so it makes the move or the try. At the rush question,

@@ -1,148 +1,116 @@
 # Where This Truck Dumps
 
-An ore blending game for a terminal of at least 80 by 24. Send each of 72 trucks to the train, a
-stockpile or the waste dump, knowing only a rough range for its iron and impurity. The lab reports
-the truth four trucks later, when the load may already be buried. Six trains each pay for what's
-really in them.
+This is an ore blending game for the terminal. You run the control room of an iron mine, and send each
+of 72 trucks to a train, a stockpile or the waste dump. A truck shows only a rough range for its iron
+and its impurity. The lab reports the truth four trucks later, when the load may already be buried, and
+each of six trains pays for what's really in it.
+
+You might enjoy it if you like solitaire, or puzzles in which you have to act before you know
+everything. There's no clock, and you don't need to know anything about mining.
+
+## Play a first train
+You need Stet, and a terminal of at least 80 by 24. Build the game, and start shift 7:
 
     stet build
-    tmp/main              # a random shift
-    tmp/main --seed 7     # the same shift each time
-    tmp/main --mixed      # a shift in mixed ground
+    tmp/main --seed 7
 
+1. The rules appear first. Press Enter to go to the control room. Train 1 pays $80 a ton for a blend
+   with at least 60.5% iron and at most 6.5% impurity.
+2. Type `tt1`. That tips two trucks into the train, and saves the third on pile 1.
+3. Type a capital `T` to try the next truck on the train. Nothing moves, and the answer is in ranges,
+   since the lab hasn't reported yet:
+
+       With #4: iron 60.3–64.3, impurity 2.7–5.3. Gains $3,278–$7,520.
+
+4. Type `wttt2wwww`. That dumps a truck, loads three, saves one on pile 2 and dumps four more. Twelve
+   trucks have now tipped, so the train is due, but you can still top it up from the piles.
+5. Type `A` to try the top of pile 1, and then `S` to try pile 2. Their results are in, so both answers
+   are exact:
+
+       With #3: iron 64.4, impurity 5.8. Gains $7,623.
+       With #8: iron 65.3, impurity 6.8. Loses $2,298.
+
+6. Type `a` to load #3, and press Enter to send the train. After the loader's fee you've earned $47,783,
+   and the receipt says:
+
+       On spec, so it earns the full price.
+       601 t × $80 = $48,080
+
+Press Enter to go on to train 2. Leave out `--seed` for a random shift. Add `--mixed` for mixed ground,
+where every third truck could hold almost anything.
+
+## The keys
 | Key | What it does |
 |-|-|
-| `t` | tips the next truck into the train |
+| `t` | tips the next truck into the train, which has eight wagons |
 | `1` `2` `3` | tips it onto a stockpile, which holds five layers |
 | `w` | tips it on the waste dump |
 | `a` `s` `d` | loads the top layer of pile 1, 2 or 3 into the train, for $3 a ton |
 | `z` `x` `c` | takes that layer to the dump, for the same fee |
-| `T` `A` `S` `D` | tries the move that the small letter would make, without making it |
-| Enter | sends the train, once it's due |
-| `r` or `R` | asks which load to rush through the lab, for $500 |
+| `T` `A` `S` `D` | tries the move that the small letter would make, free and as often as you like |
+| Enter | sends the train, which is due every 12 trucks |
+| `r` or `R` | asks for a load's number, and rushes its result for $500, up to six times a shift |
 | `?` | shows the rules, from the control room, and Space turns their three pages |
 | `m` | switches between ordinary and mixed ground, on the rules screen, until the first truck or rush |
-| `q` | quits, but asks first from the first truck or rush until the report is shown |
+| `q` | quits, but asks first if you're in the middle of a shift |
 
-A train has eight wagons, and is due every 12 trucks. It pays its contract's price if the blend has
-enough iron and little enough impurity. If not, it loses $10 a ton, and $2 more for each 0.1% that it
-misses by, down to nothing. Spare iron earns nothing, so save rich ore for the fussy trains.
+A train that misses its contract loses $10 a ton, and $2 more for each 0.1% that it misses by, down to
+nothing. Spare iron earns nothing, so save rich ore for the fussy trains. The advice beside the gauges
+says what the rest of the train needs. [NOTES.md](NOTES.md) has the fine print.
 
-The advice beside the gauges says what the rest of the train needs. It counts only the wagons that
-can still be filled. That's the lesser of the empty wagons, and the trucks still to be tipped before
-the train is due plus all the layers on the piles, buried or not. If that's none, there's no advice.
+## What's proved, and what's only tested
+What's proved holds for any seed, either ground and any moves, including rushes.
 
-In either ground, a load has 47.0 to 71.0 iron and 1.0 to 12.0 impurity. The advice goes by those limits,
-and by nothing else about loads to come. For iron and for impurity separately, it gives the first of
-these that applies:
-- "any ore will do", if even the worst such ore can't make the train miss that limit, whatever the loads
-  aboard turn out to be.
-- "the rest can't fix it", if even the best such ore can't make the train meet it, whatever they turn
-  out to be.
-- A grade from within those limits, as in "the rest needs ≥ 58.4".
-- "a fix is a long shot", if no grade within them is enough.
+**No ore is lost or changed.** It's proved that every load that was tipped is in exactly one place,
+unchanged since it was dug, and that the tons of ore and of iron add up. A load goes where it's sent
+and moves no other, and a stockpile gives back its newest layer. Every load is within the pit's
+limits, which are 47 to 71% iron and 1 to 12% impurity. It's only tested that ore comes in runs, that
+the truth is equally likely to be anywhere in a range, and that mixed ground changes only every third
+load.
 
-The advised grade is the least iron, or the most impurity, that's enough whatever the loads to come
-weigh, from 80 to 120 tons each. It doesn't go by the weights on show. It supposes that every wagon
-that's counted is filled, though you may not want every layer, and that a load aboard with no result is
-in the middle of its range. A load that misses the grade may still do, as a try will show.
+**The ranges hold the truth, and give nothing away.** It's proved that a load's quality, a train's
+blend and its pay are within their ranges, which become exact once the results are in. A result that's
+neither due nor rushed has no effect on them, on the advice or on the sum for what one more load would
+gain. A rush reveals its own load and no other, moves no ore and delays no result. It's only tested
+that the screens and the tries use those figures, and so keep the secrets. A receipt and the earnings
+do reflect a departed train's true blend.
 
-In mixed ground, every third truck shows 52–70 iron and 1–9 impurity, and could be anywhere in those
-ranges. The rest is as in that seed's ordinary shift.
+**The money is right.** It's proved that each shipped load is paid for once, that a train earns its
+full price just when its true contents meet its contract, and that a better blend never earns less a
+ton. Earnings change only by a train's pay, the loader's fee on the tons that it lifts, and $500 for
+each rush. No load is rushed twice, nor more than six in a shift. You get the highest rank that you've
+reached. The prices, penalties, fee and ranks themselves are only tested.
 
-A rush gives one load's result at once, and takes no time. You get six a shift, in either ground.
-After `r`, type the load's number and press Enter, or press Enter alone for the next truck. Backspace
-corrects, and Esc cancels. The load has to be without a result, and be one of the four trucks in view,
-on the train or on a pile, even buried. A refusal costs nothing. With no rushes left, `r` still asks,
-says that there are none, and refuses any answer.
+**The advice can be relied on.** It's proved that "any ore will do" and "the rest can't fix it" come
+true whatever you then do, and that the count of wagons that can still be filled is exact. Once every
+result aboard is in, filling all those wagons with loads that meet the advised grade meets that limit,
+whatever they weigh. A grade is always within the pit's limits, and a train that isn't written off
+could still meet that limit with the heaviest loads of the pit's best ore, if the loads aboard turn
+out well. It's only tested that the screen uses that count, that a grade asks for no more than it has
+to and takes an unreported load at the middle of its range, and that "any ore will do" and "a fix is a
+long shot" appear whenever they should.
 
-A try says what one more load would do for the train:
+**A try doesn't mislead.** It's proved that a try changes only the status line, and is refused just
+when its move would be. If you make that move and the train leaves with nothing more, the blend and
+your gain are within its ranges, which are exact once that load and those aboard have their results.
+Until then, the width of the range of gains is only tested. It allows for grades between the tenths,
+which no load has. So an end can be beyond what any ore would give, occasionally by more than $1,000,
+and it can show a small loss that can't happen.
 
-    With #3: iron 64.4, impurity 5.8. Gains $7,623.
+**You're never stuck.** It's proved that there's always a move until the shift is over, that each
+brings the end nearer, and that making one never panics. A move is refused just when the rules forbid
+it, for a true reason, and then the shift is unchanged. The status line is given the right load or
+reason, and each train opens a receipt. Switching the ground does nothing once the shift has begun.
+When `q` asks first is only tested.
 
-The gain is what the train would pay with that load, less what it would pay as it stands, less any
-loader's fee. Tries are free and unlimited, and don't begin the shift. One is refused just when its move
-would be. The answer stays until the next move, try or rush, even when the train is due. A try knows no
-more than you do, so until that load and those aboard all have their results, it gives ranges:
+**The keys and all drawing are only tested.** That includes the rush question, the options and the
+order of the lab's list. Whole shifts are typed in, and the figures and colors on the screen are
+compared with a separate model. A picture of each screen pins its words, a script plays a shift in the
+built program, and three automatic players, none of which rushes, check that using the stockpiles
+pays.
 
-    With #6: iron 61.7–65.9, impurity 4.8–7.5. Between -$3,150 and +$8,400.
-
-## What's proved
-These hold for any seed, either ground and any moves. A rush is one of the moves.
-- Every load that was tipped is in exactly one place, unchanged since it was dug, and the tons of ore
-  and of iron add up. At the end, what was shipped, stockpiled and dumped comes to what was dug.
-- A load goes where it's sent, and every other load stays where it was, in the same order. Only a
-  tip moves the line of trucks, and a train takes just its own loads away.
-- A stockpile gives back its top layer, and that's always its newest.
-- The loader charges its fee for each ton of the layer that it lifts, and for nothing else.
-- Every load has 47.0 to 71.0 iron, and 1.0 to 12.0 impurity.
-- A load's true quality is within the range that the lab gives for it. That range is the truck's
-  estimate until the result is due or rushed, and exact from then on.
-- A rush gives the exact truth about one load that had no result, and nothing about any other. It moves
-  and changes no ore, and delays no other result.
-- The lab's bill is $500 for each rush. No load is rushed twice, and no more than six in a shift.
-- A try changes nothing but the status line. It's refused just when its move would be, for the same
-  reason.
-- A try names the load that its move would add. If you make that move and the train leaves with nothing
-  more, the receipt's blend and your gain are within the try's ranges. Those are single figures once
-  that load and the loads aboard have their results. Until then, the width of the gain's range is only
-  tested.
-- Switching the ground does nothing once a truck has tipped or a sample has been rushed.
-- A train's true blend, to a tenth of a percent, and its pay are within the ranges that are forecast.
-  Each range runs from the worst to the best ore that could be aboard, so it's a single figure once
-  every result is in.
-- A result that's neither due nor rushed has no effect on a load's range, a train's forecast or the
-  advice. The same is proved of the lab's sum for what one more load would gain, but it's only tested
-  that a try uses that sum.
-- The count of wagons that can still be filled is exact. No moves put more loads on the train, and
-  there are moves that put that many on.
-- When the advice for that count says that the rest can't fix a train's iron or impurity, or that any
-  ore will do, it's right, whatever moves are then made.
-- Unless the advice says that the rest can't fix a limit, the heaviest loads of the pit's best ore could
-  still meet it, if the loads aboard turn out well. An advised grade is always within the pit's limits.
-- Once every result aboard is in, an advised grade is safe. If every wagon that's counted gets a load
-  that meets it, the train meets that limit, whatever those loads weigh.
-- The loads that are paid for are just those that were shipped, each once. A train earns its full
-  price just when its true contents meet its contract, and never more. A better blend never earns
-  less a ton.
-- Earnings start at nothing, and change only by a train's pay, the loader's charge or the lab's. Any
-  sum earns the highest rank whose threshold it meets.
-- A move is refused just when the rules forbid it, for a reason that's true, and then the shift is
-  unchanged. There's always a move until the shift is over, and each one brings the end nearer.
-- Making a move never panics. It gives the status line the right load, or the real reason for a
-  refusal. Each train that leaves opens a receipt.
-
-The proofs stop short of the keys and of all drawing. Apart from the lab's bill and the pit's limits,
-they use the program's own constants, so they don't say that the loader's fee is $3, the delay four
-trucks or the view four trucks long. Nor do they rule out a panic in digging a shift, in working out a
-blend, a forecast, the advice, a pay or a try, or in drawing. Sums and indexes there are checked as the
-game runs, and a panic during play undoes just that key.
-
-## What's only tested
-- The figures: the prices, the penalties, the fee, the lab's delay, the timetable and the room in a
-  train or a pile. Whole shifts of random moves are compared with a separate model. Each rank is
-  tested on both sides of its first dollar.
-- The keys and the screens. Whole shifts are typed in, and the loads, ranges, gauges, sums and their
-  colors are read back from the cells and compared with that model: in the control room after every
-  key, on every receipt, and in the report. One picture of each screen pins its words, and examples
-  cover the status line. A script plays a whole shift in the built program.
-- The rush question: that the number that's typed is the one that's rushed, and that no key moves ore
-  while it's open. `r` and `R` are both tried at random points in shifts. The order of the lab's list is
-  compared with the model's.
-- That each capital tries its own letter's move, and that the status line shows the answer. One of the
-  four is tried before every move of whole shifts, and compared with the model.
-- The width of a try's range of gains. It allows for grades between the tenths, which no load has. So
-  an end can be beyond what any ore would give, occasionally by more than $1,000, and it can show a small
-  loss that can't happen.
-- When `q` asks first. It's tried after every key of whole shifts.
-- That the screens and the tries ask the lab, and so give no result away early. A receipt and the
-  earnings do reflect a departed train's true blend.
-- That the screen's advice counts the wagons that can still be filled, and is blank if there are none.
-- That the advised grade asks for no more than it has to, and takes a load with no result to be in the
-  middle of its range. If no grade would be enough, a fix is called a long shot, unless it's sure to fail.
-  "Any ore will do" is said whenever it's certain.
-- The pit's runs of ore, and that the truth is equally likely to be anywhere in a range.
-- That a mixed shift differs from the ordinary one only in every third load's ore, and that `--mixed`,
-  `m`, `n` and `r` give the right kind of shift.
-- That skill pays. Of three automatic players, the one that uses the stockpiles earns far the most, in
-  either ground. None of them rushes.
+Apart from the lab's bill and the pit's limits, the proofs use the program's own constants. So the lab's
+delay, the timetable, the trucks in view and the room in a train or a pile are only tested. Nor do the
+proofs rule out a panic in digging a shift, in working out a blend, a forecast, the advice, a pay or a
+try, or in drawing. Sums and indexes there are checked as the game runs, and a panic during play undoes
+just that key.
