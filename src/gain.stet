@@ -28,10 +28,9 @@ pub fn gain_range(lab: Lab, contract: Contract, loads: [Load], added: Load) -> (
   gain_between(contract, worst, best, added.tons, lab.reading(added))
 }
 
-// The same, for a train that holds anything from `worst` to `best`. It holds the same
-// ore with the load as without it, so subtracting one range of pay from another would be far too
-// wide. And the gain jumps wherever a blend crosses a limit, so this tries every blend that it
-// could have.
+// The same, for a train that holds anything from `worst` to `best`. It holds the same ore with the
+// load as without it, so subtracting one range of pay from another would be far too wide. And the
+// gain jumps wherever a blend crosses a limit, so this tries every blend that it could have.
 fn gain_between(
   contract: Contract,
   worst: Contents,

@@ -91,7 +91,7 @@ spec fn pay_by_weight(contract: Contract, tons: Int, iron_kg: Int, impurity_kg: 
 }
 
 // So the gain that's claimed here is in terms of what trains are really paid.
-proof fn pay_is_by_weight(contract: Contract, loads: [Load]) {
+pub proof fn pay_is_by_weight(contract: Contract, loads: [Load]) {
   claim if contract.pay(loads) returns pay {
     pay == pay_by_weight(contract, tons_in(loads), iron_in(loads), impurity_in(loads))
   }
